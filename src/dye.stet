@@ -1,0 +1,81 @@
+// Where the dye is, and how a wash moves it. No other module can change an amount of dye.
+import ./deck { Color, Garment, Temperature, garment_count }
+
+// The shares of the dye in the water that go down the drain.
+pub const drain_shares = 4
+
+// Where the drops of one color are.
+type Dye { color: Color, held: [Int; garment_count], rinsed: Int }
+  claim @held.sum() + @rinsed == @color.supply
+  claim @rinsed >= 0 and every drops in @held { drops >= 0 }
+
+fn Dye.new(color: Color) -> Dye {
+  var held = [0; garment_count]
+  held[Int(color.source)] = color.supply
+  Dye { color, held, rinsed: 0 }
+}
+
+fn Dye.wash(edit self, load: [Garment], temperature: Temperature) {
+  claim @color == old @color
+  claim @rinsed >= old @rinsed
+  claim every garment: Garment {
+    if not load.has(garment) { @held[Int(garment)] == (old @held)[Int(garment)] }
+  }
+
+  var water = 0
+  for garment in load {
+    invariant water >= 0 and @held.sum() + water == (old @held).sum()
+    invariant every drops in @held { drops >= 0 }
+
+    bled = @held[Int(garment)] * temperature.bleeds / 100
+    @held[Int(garment)] -= bled
+    water += bled
+  }
+
+  share = water / (drain_shares + load.sum(garment => garment.pile.soak))
+  for at, garment in load {
+    invariant @held.sum() + water == (old @held).sum()
+    invariant every drops in @held { drops >= 0 }
+    invariant water >= share * load[at..].sum(later => later.pile.soak)
+
+    soaked = share * garment.pile.soak
+    @held[Int(garment)] += soaked
+    water -= soaked
+  }
+
+  // This is the drain's shares, and the drops that didn't divide evenly.
+  @rinsed += water
+}
+
+// Where all the dye in the house is.
+pub type Dyes { by_color: [Dye; 3] }
+  claim every color: Color { @by_color[Int(color)].color == color }
+
+pub fn Dyes.new() -> Dyes { Dyes { by_color: [Dye(:red), Dye(:blue), Dye(:yellow)] } }
+
+pub fn Dyes.drops(self, garment: Garment, color: Color) -> Int {
+  @by_color[Int(color)].held[Int(garment)]
+}
+
+pub fn Dyes.in_clothes(self, color: Color) -> Int { @by_color[Int(color)].held.sum() }
+
+pub fn Dyes.rinsed(self, color: Color) -> Int { @by_color[Int(color)].rinsed }
+
+pub fn Dyes.wash(edit self, load: [Garment], temperature: Temperature) {
+  // A wash touches only its own load, and nothing comes back out of the drain.
+  claim every color: Color, garment: Garment {
+    if not load.has(garment) { @drops(garment, color) == (old self).drops(garment, color) }
+  }
+
+  claim every color: Color { @rinsed(color) >= (old self).rinsed(color) }
+
+  @by_color[0].wash(load, temperature)
+  @by_color[1].wash(load, temperature)
+  @by_color[2].wash(load, temperature)
+}
+
+// Each color's total never changes, and no garment makes up the sum by holding less than nothing.
+pub proof fn dye_is_conserved(dyes: Dyes, color: Color, garment: Garment) {
+  claim dyes.in_clothes(color) + dyes.rinsed(color) == color.supply
+  claim dyes.drops(garment, color) >= 0 and dyes.rinsed(color) >= 0
+}
