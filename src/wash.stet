@@ -1,0 +1,75 @@
+// Judges a wash: what came out stained, what scores, and which garment is to blame.
+import ./deck { Color, Garment, Temperature }
+import ./dye { Dyes }
+
+// A stain shows once a garment holds this many drops, of all colors together.
+pub const stain_drops = 10
+
+pub fn total_drops(dyes: Dyes, garment: Garment) -> Int {
+  dyes.drops(garment, :red) + dyes.drops(garment, :blue) + dyes.drops(garment, :yellow)
+}
+
+// The dyed garments are meant to be that color, so they're never stained.
+pub fn is_stained(dyes: Dyes, garment: Garment) -> Bool {
+  garment.pile != :dyed and total_drops(dyes, garment) >= stain_drops
+}
+
+// One run of one machine.
+pub type Wash {
+  pub readonly load: List<Garment>,
+  pub readonly temperature: Temperature,
+  pub readonly before: Dyes,
+  pub readonly after: Dyes,
+}
+
+pub fn Wash.new(before: Dyes, load: [Garment], temperature: Temperature) -> Wash {
+  claim result.load == load and result.temperature == temperature and result.before == before
+
+  var after = before
+  after.wash(load, temperature)
+  Wash { load: copy load, temperature, before, after }
+}
+
+// Returns what a garment of this load scores.
+pub fn Wash.points(self, garment: Garment) -> Int {
+  spec drops =
+    @after.drops(garment, :red) + @after.drops(garment, :blue) + @after.drops(garment, :yellow)
+  claim (result > 0) == (drops < 10 or garment.pile == :dyed)
+  claim result == 0 or result == garment.pile.points + @temperature.bonus
+
+  if is_stained(@after, garment) { 0 } else { garment.pile.points + @temperature.bonus }
+}
+
+// Returns how many fewer drops the garment came out with. It's negative if it gained some.
+pub fn Wash.lost(self, garment: Garment, color: Color) -> Int {
+  @before.drops(garment, color) - @after.drops(garment, color)
+}
+
+// Returns whether the garment came out stained, and with more dye than it went in with.
+pub fn Wash.is_victim(self, garment: Garment) -> Bool {
+  is_stained(@after, garment) and total_drops(@after, garment) > total_drops(@before, garment)
+}
+
+// Returns the garment that lost the most of this color, if any lost some.
+pub fn Wash.culprit(self, color: Color) -> Garment? {
+  claim (result is none) == @load.all(garment => @lost(garment, color) <= 0)
+  claim if result is some(blamed) {
+    @load.has(blamed)
+      and @after.drops(blamed, color) < @before.drops(blamed, color)
+      and every garment in @load { @lost(garment, color) <= @lost(blamed, color) }
+  }
+
+  worst = try @load.max_by(garment => @lost(garment, color))
+  if @lost(worst, color) > 0 { worst } else { none }
+}
+
+// Returns a culprit for each color that some victim gained the most of. A trace of another color
+// isn't worth an accusation.
+pub fn Wash.culprits(self) -> List<(Color, Garment)> {
+  victims = @load.filter(garment => @is_victim(garment))
+  harmful = Color.all.filter(color => {
+    victims.any(victim => Color.all.min_by(each_color => @lost(victim, each_color)) == color)
+  })
+
+  harmful.map(color => (color, @culprit(color) else panic("dye that was gained was also lost")))
+}

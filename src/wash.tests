@@ -1,0 +1,48 @@
+test "clean clothes score with the temperature's bonus, and stained ones don't" {
+  wash = Wash(Dyes.new(), [:sock, :shirt, :raincoat], :hot)
+  expect wash.load.map(garment => wash.points(garment)) == [3, 0, 3]
+  expect wash.culprits() == [(:red, :sock)]
+}
+
+test "a stain shows at ten drops" {
+  ten = Wash(Dyes.new(), [:sock, :boxers, :shirt, :tee], :cold)
+  expect (total_drops(ten.after, :boxers), ten.points(:boxers)) == (10, 0)
+
+  nine = Wash(Dyes.new(), [:sock, :boxers, :shirt, :towel], :cold)
+  expect (total_drops(nine.after, :boxers), nine.points(:boxers)) == (9, 2)
+}
+
+test "a stained garment is blamed for the next load" {
+  first = Wash(Dyes.new(), [:sock, :towel], :hot)
+  second = Wash(first.after, [:tee, :towel], :warm)
+  expect second.culprits() == [(:red, :towel)]
+}
+
+test "each color that did harm has its culprit, and a lesser one has none" {
+  expect Wash(Dyes.new(), [:scarf, :jeans, :tee], :hot).culprits() == [(:blue, :jeans)]
+
+  // The towel loses red as it gains blue, and the tee gains more red than blue.
+  pink = Wash(Dyes.new(), [:sock, :towel], :hot).after
+  expect Wash(pink, [:jeans, :towel, :tee], :hot).culprits() == [(:red, :towel)]
+}
+
+test "nobody is blamed if nothing was stained" {
+  expect Wash(Dyes.new(), [:sock, :raincoat], :hot).culprits() == []
+  expect Wash(Dyes.new(), [:jeans, :shirt], :cold).culprits() == []
+  expect Wash(Dyes.new(), [], :hot).culprits() == []
+}
+
+test "a stain can be washed out" {
+  pink = Wash(Dyes.new(), [:sock, :shirt], :cold)
+  expect pink.points(:shirt) == 0
+  expect Wash(pink.after, [:shirt, :towel, :tee], :hot).points(:shirt) == 7
+}
+
+test "there's a culprit exactly if there's a victim" (washes: List<(Set<Garment>, Temperature)>) {
+  var dyes = Dyes.new()
+  for (load, temperature) in washes {
+    wash = Wash(dyes, load.keys(), temperature)
+    expect wash.culprits().is_empty() == not wash.load.any(garment => wash.is_victim(garment))
+    dyes = wash.after
+  }
+}
