@@ -1,0 +1,74 @@
+// The part of a game that's in plain sight: whose turn it is, the dials, the dye and the scores.
+import ./deck { Garment, Temperature }
+import ./dye { Dyes }
+
+pub table Seat | title: Str {
+  you          | "You"
+  bea          | "Bea"
+  otis         | "Otis"
+  priya        | "Priya"
+}
+
+pub table Machine | letter: Str {
+  a               | "A"
+  b               | "B"
+  c               | "C"
+}
+
+// Every four weeks, each housemate leads once and sets each dial once.
+pub const weeks = 4
+pub const hamper_size = 4
+pub const loads_each = 3
+pub const machine_capacity = 5
+
+pub type Task = load | dial(Machine) | last_call
+pub type Turn = decide(Seat, Task) | wash(Machine) | over
+pub type Move = add(Garment, Machine) | dial(Temperature) | done
+
+// A week is three rounds of loading, the three dials, a round of last calls and the three washes.
+const first_dial = 4 * loads_each
+const first_last_call = first_dial + 3
+const first_wash = first_last_call + 4
+pub const steps_per_week = first_wash + 3
+
+pub data Board {
+  step: Size = 0,  // counts the turns that have ended, in all weeks
+  dials: [Temperature?; 3] = [none, none, none],
+  dyes: Dyes,
+  points: [Int; 4] = [0; 4],
+}
+
+// The first week is week 1.
+pub fn Board.week(self) -> Int { @step / steps_per_week + 1 }
+
+// Returns whoever sits this many places after the week's leader.
+fn Board.seat_at(self, places: Size) -> Seat { Seat.all[(@week() - 1 + places) % 4] }
+
+// Whoever loads last has seen the most, and so gets no dial that week.
+pub fn Board.dial_setter(self, machine: Machine) -> Seat { @seat_at(Int(machine)) }
+
+pub fn Board.turn(self) -> Turn {
+  if @week() > weeks { return :over }
+
+  at = @step % steps_per_week
+  if at < first_dial {
+    :decide(@seat_at(at), :load)
+  } else if at < first_last_call {
+    machine = Machine.all[at - first_dial]
+    :decide(@dial_setter(machine), :dial(machine))
+  } else if at < first_wash {
+    :decide(@seat_at(at - first_last_call), :last_call)
+  } else {
+    :wash(Machine.all[at - first_wash])
+  }
+}
+
+test "in a game, everyone gets each task equally often" {
+  turns = List.filled_by(weeks * steps_per_week, step => Board { step, dyes: Dyes.new() }.turn())
+  seat = each(Seat.all)
+  expect turns.count(turn => turn == :decide(seat, :load)) == weeks * loads_each
+  expect turns.count(turn => turn == :decide(seat, :last_call)) == weeks
+  for machine in Machine.all {
+    expect turns.count(turn => turn == :decide(seat, :dial(machine))) * 4 == weeks
+  }
+}
