@@ -20,10 +20,22 @@ pub const weeks = 4
 pub const hamper_size = 4
 pub const loads_each = 3
 pub const machine_capacity = 5
+pub const starting_coins = 6
+pub const inspect_price = 1
+pub const pull_price = 2
 
 pub type Task = load | dial(Machine) | last_call
 pub type Turn = decide(Seat, Task) | wash(Machine) | over
-pub type Move = add(Garment, Machine) | dial(Temperature) | done
+
+// Each week's cards are numbered from 1, in the order that they were played. Inspecting or pulling
+// one is allowed on any of your turns, and doesn't end it.
+pub type Move = add(Garment, Machine) | dial(Temperature) | done | inspect(Int) | pull(Int)
+
+pub table price(move: Move) -> Size {
+  :inspect(_)                     => inspect_price
+  :pull(_)                        => pull_price
+  :add(_, _) or :dial(_) or :done => 0
+}
 
 // A week is three rounds of loading, the three dials, a round of last calls and the three washes.
 const first_dial = 4 * loads_each
@@ -36,6 +48,7 @@ pub data Board {
   dials: [Temperature?; 3] = [none, none, none],
   dyes: Dyes,
   points: [Int; 4] = [0; 4],
+  coins: [Int; 4] = [starting_coins; 4],
 }
 
 // The first week is week 1.
@@ -46,6 +59,9 @@ fn Board.seat_at(self, places: Size) -> Seat { Seat.all[(@week() - 1 + places) %
 
 // Whoever loads last has seen the most, and so gets no dial that week.
 pub fn Board.dial_setter(self, machine: Machine) -> Seat { @seat_at(Int(machine)) }
+
+// Each coin that's left at the end is worth a point.
+pub fn Board.total(self, seat: Seat) -> Int { @points[Int(seat)] + @coins[Int(seat)] }
 
 pub fn Board.turn(self) -> Turn {
   if @week() > weeks { return :over }

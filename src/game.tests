@@ -12,6 +12,7 @@ fn Game.hamper(self, seat: Seat) -> List<Garment> {
 fn every_move() -> List<Move> {
   var moves: List<Move> = [:done]
   for temperature in Temperature.all { moves.push(:dial(temperature)) }
+  for number in 0..=13 { moves += [:inspect(number), :pull(number)] }
   for garment in Garment.all {
     for machine in Machine.all { moves.push(:add(garment, machine)) }
   }
@@ -24,7 +25,11 @@ fn Game.advance(edit self, edit rng: random.Rng) -> Wash? {
   if @board.turn() is :wash(_) { return @run_machine() }
 
   legal = every_move().filter(move => @refusal(move) is none)
-  @play(rng.choice(legal) else panic("the game is stuck"))
+  free = legal.filter(move => price(move) == 0)
+  expect not free.is_empty()  // The turn can be ended, even with no coins.
+
+  // Paying less often leaves some coins for the later weeks.
+  @play(rng.choice(if rng.chance(0.4) { legal } else { free }) else panic("the game is stuck"))
   none
 }
 
@@ -53,10 +58,50 @@ test "a move that's out of place is refused" {
   expect game.play(:add(game.hamper(:bea)[0], :a)) fails :machine_full
 }
 
+// Each housemate has put one garment in machine A, and it's your turn again.
+fn after_one_round() -> Game {
+  var game = Game(1)
+  for seat in Seat.all { game.play(:add(game.hamper(seat)[0], :a)) }
+  game
+}
+
+test "inspecting costs a coin, and doesn't end the turn" {
+  var game = after_one_round()
+  game.play(:inspect(3))
+  expect game.board.coins == [5, 6, 6, 6]
+  expect game.cards[2].is_seen_by == [true, false, true, false]
+  expect game.board.turn() == :decide(:you, :load)
+
+  expect game.play(:inspect(each(1, 3))) fails :already_seen
+  expect game.play(:inspect(each(0, 5, Int.min_value(), Int.max_value()))) fails :no_such_card
+}
+
+test "a pulled garment isn't washed, and may be played again" {
+  var game = after_one_round()
+  mine = game.cards[0].garment
+  expect game.play(:pull(2)) fails :not_yours
+  game.play(:pull(1))
+  expect game.board.coins == [4, 6, 6, 6]
+  expect not game.load(:a).has(mine)
+  expect game.play(:pull(1)) fails :no_such_card
+
+  game.play(:add(mine, :b))
+  expect game.load(:b) == [mine]
+}
+
+test "nothing is sold on credit" {
+  var game = after_one_round()
+  game.board.coins[0] = 1
+  expect game.play(:pull(1)) fails :too_few_coins
+  game.play(:inspect(2))
+  expect game.play(:inspect(3)) fails :too_few_coins
+}
+
 test "any legal play reaches the end, and everyone gets their clothes back" (seed: Int) {
-  var game = Game(seed), rng = random.new(seed), washed = 0
+  var game = Game(seed), rng = random.new(seed), washed = 0, pulled = 0
   dealt = Seat.all.map(seat => game.wardrobe(seat))
   while game.board.turn() != :over {
+    if game.board.turn() == :wash(:a) { pulled += game.cards.count(card => card.machine is none) }
     if game.advance(edit rng) is some(wash) {
       expect wash.load.size <= 5
       washed += wash.load.size
@@ -69,6 +114,6 @@ test "any legal play reaches the end, and everyone gets their clothes back" (see
     }
   }
 
-  expect washed == weeks * 4 * loads_each
+  expect washed + pulled == weeks * 4 * loads_each
   expect every_move().all(move => game.refusal(move) == :wrong_time)
 }
