@@ -1,8 +1,10 @@
 // The referee. It alone knows the deal and the face-down cards, and it checks every move.
+import arrays
 import random
 import ./board { Board, Machine, Move, Seat, hamper_size, machine_capacity, price, steps_per_week }
 import ./deck { Garment, Pile, garment_count }
 import ./dye { Dyes }
+import ./view { CardView, View }
 import ./wash { Wash }
 
 // A garment that was played this week. `machine` is none once it's back with its owner.
@@ -13,6 +15,7 @@ pub type Game {
   owners: [Seat; garment_count],
   is_in_hamper: [Bool; garment_count],
   cards: List<Card>,
+  seen: [[Bool; 4]; garment_count],  // for each garment, the seats that have ever seen its face
   rng: random.Rng,
 }
   // No garment ever changes hands.
@@ -39,6 +42,12 @@ pub type Refusal =
   | too_few_coins
 
 pub fn Game.new(seed: Int) -> Game {
+  // At first, everyone has seen their own cards and no others.
+  claim result.cards.is_empty()
+  claim every seat: Seat, garment: Garment {
+    result.has_seen(seat, garment) == (result.owner(garment) == seat)
+  }
+
   var rng = random.new(seed), owners = [Seat.you; garment_count]
   for pile in Pile.all {
     var seats = copy Seat.all
@@ -47,8 +56,12 @@ pub fn Game.new(seed: Int) -> Game {
   }
 
   is_in_hamper = fill_hampers(owners, edit rng)
-  Game { board: Board { dyes: Dyes.new() }, owners, is_in_hamper, cards: [], rng }
+  seen = arrays.map(owners, owner => only(owner))
+  Game { board: Board { dyes: Dyes.new() }, owners, is_in_hamper, cards: [], seen, rng }
 }
+
+// Returns a flag for each seat, with just this one's set.
+fn only(seat: Seat) -> [Bool; 4] { arrays.filled_by(at => at == Int(seat)) }
 
 // Picks the garments that each housemate wore this week.
 fn fill_hampers(owners: [Seat; garment_count], edit rng: random.Rng) -> [Bool; garment_count] {
@@ -62,6 +75,56 @@ fn fill_hampers(owners: [Seat; garment_count], edit rng: random.Rng) -> [Bool; g
 }
 
 fn Game.owner(self, garment: Garment) -> Seat { @owners[Int(garment)] }
+
+fn Game.can_load(self, seat: Seat, garment: Garment) -> Bool {
+  @owner(garment) == seat and @is_in_hamper[Int(garment)]
+}
+
+fn Game.has_seen(self, seat: Seat, garment: Garment) -> Bool { @seen[Int(garment)][Int(seat)] }
+
+pub fn Game.view(self, seat: Seat) -> View {
+  claim result.seat == seat and result.board == @board
+
+  View {
+    seat,
+    board: @board,
+    hamper: Garment.all.filter(garment => @can_load(seat, garment)),
+    cards: @cards.map(card => CardView {
+      owner: @owner(card.garment),
+      machine: card.machine,
+      face: if card.is_seen_by[Int(seat)] { some(card.garment) } else { none },
+    }),
+    owners: arrays.filled_by(at => if @seen[at][Int(seat)] { some(@owners[at]) } else { none }),
+  }
+}
+
+// Two games look the same to a housemate, however they differ in the others' hampers, the unseen
+// part of the deal, the unseen cards' faces and the shuffles to come.
+pub proof fn secrets_dont_show(a: Game, b: Game, seat: Seat) {
+  require a.board == b.board
+  require every at in 0..garment_count { a.seen[at][Int(seat)] == b.seen[at][Int(seat)] }
+  require every at in 0..garment_count {
+    (if a.seen[at][Int(seat)] or a.owners[at] == seat or b.owners[at] == seat {
+      a.owners[at] == b.owners[at]
+    }) and (if a.owners[at] == seat { a.is_in_hamper[at] == b.is_in_hamper[at] })
+  }
+
+  require a.cards.size == b.cards.size
+  require every at in 0..a.cards.size {
+    a.cards[at].machine == b.cards[at].machine
+      and a.owner(a.cards[at].garment) == b.owner(b.cards[at].garment)
+      and a.cards[at].is_seen_by[Int(seat)] == b.cards[at].is_seen_by[Int(seat)]
+      and (if a.cards[at].is_seen_by[Int(seat)] { a.cards[at].garment == b.cards[at].garment })
+  }
+
+  claim a.view(seat) == b.view(seat)
+
+  filter_same(
+    Garment.all,
+    garment => a.can_load(seat, garment),
+    garment => b.can_load(seat, garment),
+  )
+}
 
 fn Game.load(self, machine: Machine) -> List<Garment> {
   claim every garment: Garment {
@@ -84,7 +147,7 @@ fn Game.refusal(self, move: Move) -> Refusal? {
   :decide(seat, task) = @board.turn() else return :wrong_time
   match move {
     :add(_, _) if task != :load => :wrong_time
-    :add(garment, _) if @owner(garment) != seat or not @is_in_hamper[Int(garment)] => :not_in_hamper
+    :add(garment, _) if not @can_load(seat, garment) => :not_in_hamper
     :add(_, machine) if @load(machine).size >= machine_capacity => :machine_full
     :add(_, _) => none
     :dial(_) => if task is :dial(_) { none } else { :wrong_time }
@@ -126,22 +189,44 @@ pub fn Game.play(edit self, move: Move) {
     }
   }
 
+  // A move shows a face only to the mover, and only that of the card they played or inspected.
+  claim every seat: Seat, garment: Garment {
+    if @has_seen(seat, garment) != (old self).has_seen(seat, garment) {
+      (old @board).turn() is :decide(mover, _)
+        and seat == mover
+        and move is :inspect(number)
+        and @cards[number - 1].garment == garment
+    }
+  }
+
+  claim every at in 0..@cards.size, seat in Seat.all {
+    if @cards[at].is_seen_by[Int(seat)] and @owner(@cards[at].garment) != seat {
+      at < (old @cards).size
+        and @cards[at].garment == (old @cards)[at].garment
+        and ((old @cards)[at].is_seen_by[Int(seat)]
+          or (move == :inspect(at + 1)
+            and (old @board).turn() is :decide(mover, _)
+            and seat == mover))
+    }
+  }
+
   if @refusal(move) is some(reason) { fail reason }
   :decide(seat, task) = @board.turn() else panic("a move was allowed on nobody's turn")
   @board.coins[Int(seat)] -= price(move)
   match move {
     :add(garment, machine) => {
       @is_in_hamper[Int(garment)] = false
-      var is_seen_by = [false; 4]
-      is_seen_by[Int(seat)] = true
-      @cards.push(Card { garment, machine, is_seen_by })
+      @cards.push(Card { garment, machine, is_seen_by: only(seat) })
     }
     :dial(temperature) => {
       :dial(machine) = task else panic("a dial was allowed on another kind of turn")
       @board.dials[Int(machine)] = temperature
     }
     :done => {}
-    :inspect(number) => @cards[number - 1].is_seen_by[Int(seat)] = true
+    :inspect(number) => {
+      @cards[number - 1].is_seen_by[Int(seat)] = true
+      @seen[Int(@cards[number - 1].garment)][Int(seat)] = true
+    }
     :pull(number) => {
       @cards[number - 1].machine = none
       @is_in_hamper[Int(@cards[number - 1].garment)] = true
@@ -173,6 +258,15 @@ pub fn Game.run_machine(edit self) -> Wash {
       })
   }
 
+  // Everyone sees this load's faces, and no others.
+  claim every seat: Seat, garment: Garment {
+    @has_seen(seat, garment) == ((old self).has_seen(seat, garment) or result.load.has(garment))
+  }
+
+  claim every at, card in @cards {
+    card.garment == (old @cards)[at].garment and card.is_seen_by == (old @cards)[at].is_seen_by
+  }
+
   :wash(machine) = @board.turn() else panic("it's a machine's turn")
   temperature = @board.dials[Int(machine)] else panic("every dial is set before the washes")
   wash = Wash(@board.dyes, @load(machine), temperature)
@@ -181,6 +275,7 @@ pub fn Game.run_machine(edit self) -> Wash {
     @board.points[Int(@owners[Int(garment)])] += wash.points(garment)
   }
 
+  @seen = arrays.filled_by(at => if wash.load.has(Garment.all[at]) { [true; 4] } else { @seen[at] })
   for edit card in @cards {
     if card.machine == machine { card.machine = none }
   }

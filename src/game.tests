@@ -5,9 +5,7 @@ fn Game.wardrobe(self, seat: Seat) -> List<Garment> {
   Garment.all.filter(garment => @owner(garment) == seat)
 }
 
-fn Game.hamper(self, seat: Seat) -> List<Garment> {
-  @wardrobe(seat).filter(garment => @is_in_hamper[Int(garment)])
-}
+fn Game.hamper(self, seat: Seat) -> List<Garment> { @view(seat).hamper }
 
 fn every_move() -> List<Move> {
   var moves: List<Move> = [:done]
@@ -95,6 +93,46 @@ test "nothing is sold on credit" {
   expect game.play(:pull(1)) fails :too_few_coins
   game.play(:inspect(2))
   expect game.play(:inspect(3)) fails :too_few_coins
+}
+
+test "a card is face down to all but its owner and whoever inspected it" {
+  var game = after_one_round()
+  game.play(:inspect(3))
+  (first, third) = (game.cards[0].garment, game.cards[2].garment)
+  expect game.view(:you).cards.map(card => card.face) == [first, none, third, none]
+  expect game.view(:otis).cards.map(card => card.face) == [none, none, third, none]
+  expect game.view(:otis).cards.map(card => card.owner) == Seat.all
+  expect game.view(:you).owners[Int(third)] == :otis
+  expect game.view(:bea).owners[Int(third)] is none
+}
+
+test "trading two garments that I've never seen changes nothing that I see or may do" (
+  seed: Int,
+  seat: Seat,
+) {
+  var game = Game(seed), rng = random.new(seed)
+  while game.board.turn() != :over {
+    unseen = Garment.all.filter(garment => not game.has_seen(seat, garment))
+    if rng.sample(unseen, 2) is [first, second] {
+      var other = copy game
+      other.owners.swap(Int(first), Int(second))
+      other.is_in_hamper.swap(Int(first), Int(second))
+      for edit card in other.cards {
+        if card.garment == first {
+          card.garment = second
+        } else if card.garment == second {
+          card.garment = first
+        }
+      }
+
+      expect other.view(seat) == game.view(seat)
+      if game.board.turn() is :decide(mover, _) and mover == seat {
+        expect every_move().all(move => other.refusal(move) == game.refusal(move))
+      }
+    }
+
+    _ = game.advance(edit rng)
+  }
 }
 
 test "any legal play reaches the end, and everyone gets their clothes back" (seed: Int) {

@@ -1,0 +1,19 @@
+// What one housemate can see of a game. The computer housemates and the screen get only this.
+import ./board { Board, Machine, Seat, machine_capacity }
+import ./deck { Garment, garment_count }
+
+// A card's back shows its owner. `face` is none unless the viewer played it or inspected it, and
+// `machine` is none once it has left its machine.
+pub data CardView { owner: Seat, machine: Machine?, face: Garment? }
+
+pub data View {
+  seat: Seat,
+  board: Board,
+  hamper: List<Garment>,
+  cards: List<CardView>,
+  owners: [Seat?; garment_count],  // none for a garment whose face the viewer has never seen
+}
+
+pub fn View.has_room(self, machine: Machine) -> Bool {
+  @cards.count(card => card.machine == machine) < machine_capacity
+}
