@@ -1,5 +1,6 @@
 import ./board { loads_each, weeks }
 import ./deck { Temperature }
+import ./tracking
 
 fn Game.wardrobe(self, seat: Seat) -> List<Garment> {
   Garment.all.filter(garment => @owner(garment) == seat)
@@ -154,4 +155,23 @@ test "any legal play reaches the end, and everyone gets their clothes back" (see
 
   expect washed + pulled == weeks * 4 * loads_each
   expect every_move().all(move => game.refusal(move) == :wrong_time)
+}
+
+test "tracking never rules out the truth, and its odds add up to each load's size" (
+  seed: Int,
+  seat: Seat,
+) {
+  var game = Game(seed), rng = random.new(seed)
+  while game.board.turn() != :over {
+    view = game.view(seat)
+    expect Garment.all.all(garment => tracking.suspects(view, garment).has(game.owner(garment)))
+
+    machine = Machine.all[rng.below(3)]
+    load = game.load(machine)
+    odds = Garment.all.map(garment => tracking.chance(view, machine, garment))
+    expect load.all(garment => odds[Int(garment)] > 0.0)
+    expect (odds.sum() - F64(load.size)).abs() < 1e-9
+    expect Set.of(tracking.guess(view, edit rng).loads[Int(machine)]).size == load.size
+    _ = game.advance(edit rng)
+  }
 }
