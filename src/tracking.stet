@@ -40,7 +40,11 @@ pub fn chance(view: View, machine: Machine, garment: Garment) -> F64 {
 }
 
 // One way that the deal and the loads could be.
-pub data Guess { owners: [Seat; garment_count], loads: [List<Garment>; 3] }
+pub data Guess {
+  owners: [Seat; garment_count],
+  loads: [List<Garment>; 3],
+  faces: Map<Int, Garment>,  // by card number, for the cards that are in a machine
+}
 
 // Draws a guess that fits the view. All that fit are equally likely.
 pub fn guess(view: View, edit rng: random.Rng) -> Guess {
@@ -56,20 +60,20 @@ pub fn guess(view: View, edit rng: random.Rng) -> Guess {
     }
   }
 
-  var loads: [List<Garment>; 3] = [[], [], []]
+  var loads: [List<Garment>; 3] = [[], [], []], faces = Map<Int, Garment>()
   for seat in Seat.all {
     piles = open_piles(view, seat)
     var unplaced =
       Garment.all.filter(garment => owners[Int(garment)] == seat and piles.has(garment.pile))
     rng.shuffle(edit unplaced)
-    for card in view.cards {
+    for at, card in view.cards {
       if card.owner == seat and card.machine is some(machine) {
-        loads[Int(machine)].push(
-          card.face else unplaced.pop() else panic("nobody plays more cards than they own")
-        )
+        face = card.face else unplaced.pop() else panic("nobody plays more cards than they own")
+        loads[Int(machine)].push(face)
+        faces[at + 1] = face
       }
     }
   }
 
-  Guess { owners, loads }
+  Guess { owners, loads, faces }
 }

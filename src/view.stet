@@ -17,3 +17,5 @@ pub data View {
 pub fn View.has_room(self, machine: Machine) -> Bool {
   @cards.count(card => card.machine == machine) < machine_capacity
 }
+
+pub fn View.coins(self) -> Int { @board.coins[Int(@seat)] }
