@@ -60,9 +60,6 @@ fn Board.seat_at(self, places: Size) -> Seat { Seat.all[(@week() - 1 + places) %
 // Whoever loads last has seen the most, and so gets no dial that week.
 pub fn Board.dial_setter(self, machine: Machine) -> Seat { @seat_at(Int(machine)) }
 
-// Each coin that's left at the end is worth a point.
-pub fn Board.total(self, seat: Seat) -> Int { @points[Int(seat)] + @coins[Int(seat)] }
-
 pub fn Board.turn(self) -> Turn {
   if @week() > weeks { return :over }
 

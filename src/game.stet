@@ -5,7 +5,7 @@ import ./board { Board, Machine, Move, Seat, hamper_size, machine_capacity, pric
 import ./deck { Garment, Pile, garment_count }
 import ./dye { Dyes }
 import ./view { CardView, View }
-import ./wash { Wash }
+import ./wash { Wash, is_stained, kept_points }
 
 // A garment that was played this week. `machine` is none once it's back with its owner.
 type Card { garment: Garment, machine: Machine?, is_seen_by: [Bool; 4] }
@@ -55,7 +55,7 @@ pub fn Game.new(seed: Int) -> Game {
     for at, garment in pile.garments() { owners[Int(garment)] = seats[at] }
   }
 
-  is_in_hamper = fill_hampers(owners, edit rng)
+  is_in_hamper = fill_hampers(owners, Dyes.new(), edit rng)
   seen = arrays.map(owners, owner => only(owner))
   Game { board: Board { dyes: Dyes.new() }, owners, is_in_hamper, cards: [], seen, rng }
 }
@@ -63,12 +63,18 @@ pub fn Game.new(seed: Int) -> Game {
 // Returns a flag for each seat, with just this one's set.
 fn only(seat: Seat) -> [Bool; 4] { arrays.filled_by(at => at == Int(seat)) }
 
-// Picks the garments that each housemate wore this week.
-fn fill_hampers(owners: [Seat; garment_count], edit rng: random.Rng) -> [Bool; garment_count] {
+// Nobody will wear a stained garment, so those fill a hamper first. The rest are picked at random.
+fn fill_hampers(
+  owners: [Seat; garment_count],
+  dyes: Dyes,
+  edit rng: random.Rng,
+) -> [Bool; garment_count] {
   var is_in_hamper = [false; garment_count]
   for seat in Seat.all {
-    wardrobe = Garment.all.filter(garment => owners[Int(garment)] == seat)
-    for garment in rng.sample(wardrobe, hamper_size) { is_in_hamper[Int(garment)] = true }
+    var wardrobe = Garment.all.filter(garment => owners[Int(garment)] == seat)
+    rng.shuffle(edit wardrobe)
+    wardrobe.sort_by(garment => not is_stained(dyes, garment))
+    for garment in wardrobe[..hamper_size] { is_in_hamper[Int(garment)] = true }
   }
 
   is_in_hamper
@@ -284,8 +290,38 @@ pub fn Game.run_machine(edit self) -> Wash {
   if @board.step % steps_per_week == 0 {
     @cards.clear()
     @board.dials = [none, none, none]
-    @is_in_hamper = fill_hampers(@owners, edit @rng)
+    @is_in_hamper = fill_hampers(@owners, @board.dyes, edit @rng)
   }
 
   wash
+}
+
+// A housemate's final count. `clean` is the points of their whole wardrobe's clean garments.
+pub data Standing { seat: Seat, wardrobe: List<Garment>, washed: Int, clean: Int, coins: Int }
+
+pub fn Standing.total(self) -> Int { @washed + @clean + @coins }
+
+// This turns up the housemate's cards, so it's only for a game that's over.
+pub fn Game.standing(self, seat: Seat) -> Standing {
+  require @board.turn() == :over
+
+  claim every garment: Garment { result.wardrobe.has(garment) == (@owner(garment) == seat) }
+  claim result.total()
+    == @board.points[Int(seat)]
+      + @board.coins[Int(seat)]
+      + result.wardrobe.sum(garment => if is_stained(@board.dyes, garment) {
+        0
+      } else {
+        garment.pile.points
+      })
+
+  wardrobe = Garment.all.filter(garment => @owner(garment) == seat)
+  clean = wardrobe.sum(garment => kept_points(@board.dyes, garment))
+  Standing {
+    seat,
+    wardrobe,
+    washed: @board.points[Int(seat)],
+    clean,
+    coins: @board.coins[Int(seat)],
+  }
 }

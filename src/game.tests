@@ -175,3 +175,25 @@ test "tracking never rules out the truth, and its odds add up to each load's siz
     _ = game.advance(edit rng)
   }
 }
+
+test "stained garments come back in the hamper" (seed: Int, seat: Seat) {
+  var game = Game(seed), rng = random.new(seed)
+  while game.board.turn() != :over {
+    if game.board.step % steps_per_week == 0 {
+      stained = game.wardrobe(seat).filter(garment => is_stained(game.board.dyes, garment))
+      expect stained.all(garment => game.hamper(seat).has(garment))
+    }
+
+    _ = game.advance(edit rng)
+  }
+}
+
+test "the final count adds clean clothes and coins to the washes' points" {
+  var game = Game(1)
+  game.board.step = weeks * steps_per_week
+  game.board.points[0] = 30
+  expect game.standing(:you).total() == 30 + 16 + 6
+
+  game.board.dyes.wash([:sock, game.wardrobe(:you)[0]], :hot)
+  expect game.standing(:you).total() == 30 + 11 + 6
+}

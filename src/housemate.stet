@@ -7,15 +7,12 @@ import ./board {
 import ./deck { Garment, Temperature }
 import ./tracking { Guess }
 import ./view { View }
-import ./wash { Wash, is_stained, stain_drops, total_drops }
+import ./wash { Wash, kept_points, stain_drops, total_drops }
 
 const guess_count = 200
 
 // A garment with this many drops can stain a whole load.
 const dangerous_drops = 8 * stain_drops
-
-// The share of later weeks in which a garment that's clean now can expect to score.
-const future_use = 0.4
 
 // Bea keeps to herself and likes to be sure, Otis enjoys a disaster, and Priya plays to win.
 // This is how many points of its own a housemate would give to cost a rival one.
@@ -58,15 +55,12 @@ pub fn choose(view: View, edit rng: random.Rng) -> Move {
   }
 }
 
-// Returns what a wash is worth to the viewer, in points: its own, now and later, less its rivals'.
+// Returns what a wash is worth to the viewer: its own points, now and at the end, less its rivals'.
 fn value(view: View, guess: Guess, load: [Garment], temperature: Temperature) -> F64 {
   wash = Wash(view.board.dyes, load, temperature)
-  later_washes = future_use * F64(weeks - view.board.week())
   load.sum(garment => {
-    at_stake = later_washes * F64(garment.pile.points + Temperature.warm.bonus)
-    var gain = F64(wash.points(garment))
-    if is_stained(wash.before, garment) { gain += at_stake }
-    if is_stained(wash.after, garment) { gain -= at_stake }
+    kept = kept_points(wash.after, garment) - kept_points(wash.before, garment)
+    gain = F64(wash.points(garment) + kept)
     if guess.owners[Int(garment)] == view.seat { gain } else { -spite(view.seat) * gain }
   })
 }

@@ -1,4 +1,4 @@
-import ./board { Board, steps_per_week }
+import ./board { Board, steps_per_week, weeks }
 import ./dye { Dyes }
 import ./game { Game }
 import ./view { CardView }
@@ -86,8 +86,8 @@ test "housemates beat a careless player" {
       }
     }
 
-    careless += game.board.total(:you)
-    housemates += [Seat.bea, :otis, :priya].sum(seat => game.board.total(seat))
+    careless += game.standing(:you).total()
+    housemates += [Seat.bea, :otis, :priya].sum(seat => game.standing(seat).total())
   }
 
   expect housemates / 3 > careless

@@ -14,6 +14,11 @@ pub fn is_stained(dyes: Dyes, garment: Garment) -> Bool {
   garment.pile != :dyed and total_drops(dyes, garment) >= stain_drops
 }
 
+// Returns what a garment scores at the end of the game, if it stays as it is.
+pub fn kept_points(dyes: Dyes, garment: Garment) -> Int {
+  if is_stained(dyes, garment) { 0 } else { garment.pile.points }
+}
+
 // One run of one machine.
 pub type Wash {
   pub readonly load: List<Garment>,
