@@ -43,7 +43,7 @@ pub const garment_count = 24
 
 // All of a color's drops start in its source. The faded hoodie has none left.
 pub table Color | source: Garment | supply: Size {
-  red           | :sock           | 900
+  red           | :sock           | 1500
   blue          | :jeans          | 200
   yellow        | :scarf          | 120
 }
@@ -51,9 +51,9 @@ pub table Color | source: Garment | supply: Size {
 // `bleeds` is the percentage of each garment's dye that runs into the water, and `bonus` is added
 // to the points of each garment that comes out clean.
 pub table Temperature | bleeds: Percent | bonus: Size {
-  cold                | 10              | 0
-  warm                | 50              | 1
-  hot                 | 90              | 2
+  cold                | 20              | 0
+  warm                | 50              | 2
+  hot                 | 90              | 3
 }
 
 pub type Percent = Int where 0 <= it <= 100

@@ -2,7 +2,7 @@
 import ./deck { Color, Garment, Temperature, garment_count }
 
 // The shares of the dye in the water that go down the drain.
-pub const drain_shares = 4
+pub const drain_shares = 3
 
 // Where the drops of one color are.
 type Dye { color: Color, held: [Int; garment_count], rinsed: Int }

@@ -3,19 +3,19 @@ test "the sock bleeds into everything absorbent, in proportion to its soak" {
   load: List<Garment> = [:sock, :towel, :shirt, :boxers, :raincoat]
   dyes.wash(load, :warm)
 
-  // 450 drops run, in ten shares: 3 + 2 + 1 for the clothes, and 4 for the drain.
-  expect load.map(garment => dyes.drops(garment, :red)) == [450, 135, 90, 45, 0]
-  expect dyes.rinsed(:red) == 180
+  // 750 drops run, in nine shares of 83: 3 + 2 + 1 for the clothes, and 3 for the drain.
+  expect load.map(garment => dyes.drops(garment, :red)) == [750, 249, 166, 83, 0]
+  expect dyes.rinsed(:red) == 249 + 3
 }
 
 test "stained clothes bleed again when they're rewashed" {
   var dyes = Dyes.new()
   dyes.wash([:sock, :towel], :hot)
-  expect dyes.drops(:towel, :red) == 345
+  expect dyes.drops(:towel, :red) == 675
 
-  // 310 drops run, in nine shares of 34, and the towel soaks three of them up again.
+  // 607 drops run, in eight shares of 75, and the towel soaks three of them up again.
   dyes.wash([:towel, :tee], :hot)
-  expect (dyes.drops(:towel, :red), dyes.drops(:tee, :red)) == (137, 68)
+  expect (dyes.drops(:towel, :red), dyes.drops(:tee, :red)) == (293, 150)
 }
 
 test "an empty machine changes nothing" {
@@ -31,5 +31,5 @@ test "every drop can be counted after any washes" (washes: List<(Set<Garment>, T
     Garment.all.sum(garment => dyes.drops(garment, color)) + dyes.rinsed(color)
   })
 
-  expect counted == [900, 200, 120]
+  expect counted == [1500, 200, 120]
 }

@@ -24,9 +24,9 @@ table spite(seat: Seat) -> F64 {
 
 // This is how many points an inspection is worth just for the peace of mind.
 table curiosity(seat: Seat) -> F64 {
-  :bea           => 0.6
-  :otis          => 0.2
-  :priya or :you => 0.3
+  :bea           => 0.8
+  :otis          => 0.4
+  :priya or :you => 0.6
 }
 
 // A move, and what it would gain in each guess.

@@ -42,10 +42,10 @@ test "Bea inspects a card of the sock's owner, but not of someone she has cleare
   expect choice(beas_view(beas_last_call, others, none)) == :inspect(2)
 }
 
-test "Bea washes hot when it's safe, and cold beside the jeans" {
+test "Bea washes hot when it's safe, and cold beside the scarf" {
   expect choice(beas_view(beas_dial, [(:hoodie, :otis)], none)) == :dial(:hot)
 
-  var view = beas_view(beas_dial, [(:jeans, :otis), (:towel, :bea)], :jeans)
+  var view = beas_view(beas_dial, [(:scarf, :otis), (:towel, :bea)], :scarf)
   view.cards.push(CardView { owner: :bea, machine: :b, face: :towel })
   expect choice(view) == :dial(:cold)
 }

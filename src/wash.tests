@@ -1,15 +1,15 @@
 test "clean clothes score with the temperature's bonus, and stained ones don't" {
   wash = Wash(Dyes.new(), [:sock, :shirt, :raincoat], :hot)
-  expect wash.load.map(garment => wash.points(garment)) == [3, 0, 3]
+  expect wash.load.map(garment => wash.points(garment)) == [4, 0, 4]
   expect wash.culprits() == [(:red, :sock)]
 }
 
 test "a stain shows at ten drops" {
-  ten = Wash(Dyes.new(), [:sock, :boxers, :shirt, :tee], :cold)
+  ten = Wash(Dyes.new(), [:jeans, :boxers], :cold)
   expect (total_drops(ten.after, :boxers), ten.points(:boxers)) == (10, 0)
 
-  nine = Wash(Dyes.new(), [:sock, :boxers, :shirt, :towel], :cold)
-  expect (total_drops(nine.after, :boxers), nine.points(:boxers)) == (9, 2)
+  nine = Wash(Dyes.new(), [:scarf, :boxers, :shirt, :tee, :towel], :hot)
+  expect (total_drops(nine.after, :boxers), nine.points(:boxers)) == (9, 5)
 }
 
 test "a stained garment is blamed for the next load" {
@@ -28,14 +28,14 @@ test "each color that did harm has its culprit, and a lesser one has none" {
 
 test "nobody is blamed if nothing was stained" {
   expect Wash(Dyes.new(), [:sock, :raincoat], :hot).culprits() == []
-  expect Wash(Dyes.new(), [:jeans, :shirt], :cold).culprits() == []
+  expect Wash(Dyes.new(), [:scarf, :shirt], :cold).culprits() == []
   expect Wash(Dyes.new(), [], :hot).culprits() == []
 }
 
 test "a stain can be washed out" {
-  pink = Wash(Dyes.new(), [:sock, :shirt], :cold)
-  expect pink.points(:shirt) == 0
-  expect Wash(pink.after, [:shirt, :towel, :tee], :hot).points(:shirt) == 7
+  blue = Wash(Dyes.new(), [:jeans, :shirt], :cold)
+  expect blue.points(:shirt) == 0
+  expect Wash(blue.after, [:shirt, :towel, :tee], :hot).points(:shirt) == 8
 }
 
 test "there's a culprit exactly if there's a victim" (washes: List<(Set<Garment>, Temperature)>) {
