@@ -2,11 +2,11 @@
 import ./deck { Garment, Temperature }
 import ./dye { Dyes }
 
-pub table Seat | title: Str {
-  you          | "You"
-  bea          | "Bea"
-  otis         | "Otis"
-  priya        | "Priya"
+pub table Seat | title: Str | possessive: Str {
+  you          | "You"      | "your"
+  bea          | "Bea"      | "Bea's"
+  otis         | "Otis"     | "Otis's"
+  priya        | "Priya"    | "Priya's"
 }
 
 pub table Machine | letter: Str {

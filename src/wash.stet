@@ -55,6 +55,10 @@ pub fn Wash.is_victim(self, garment: Garment) -> Bool {
   is_stained(@after, garment) and total_drops(@after, garment) > total_drops(@before, garment)
 }
 
+pub fn Wash.most_gained(self, garment: Garment) -> Color {
+  Color.all.min_by(color => @lost(garment, color)) else panic("there are three colors")
+}
+
 // Returns the garment that lost the most of this color, if any lost some.
 pub fn Wash.culprit(self, color: Color) -> Garment? {
   claim (result is none) == @load.all(garment => @lost(garment, color) <= 0)
@@ -72,9 +76,7 @@ pub fn Wash.culprit(self, color: Color) -> Garment? {
 // isn't worth an accusation.
 pub fn Wash.culprits(self) -> List<(Color, Garment)> {
   victims = @load.filter(garment => @is_victim(garment))
-  harmful = Color.all.filter(color => {
-    victims.any(victim => Color.all.min_by(each_color => @lost(victim, each_color)) == color)
-  })
+  harmful = Color.all.filter(color => victims.any(victim => @most_gained(victim) == color))
 
   harmful.map(color => (color, @culprit(color) else panic("dye that was gained was also lost")))
 }

@@ -1,0 +1,130 @@
+// What's printed when the machines have run: each wash, the week's tally and the final count.
+import ./board { Board, Machine, Seat }
+import ./deck { Color, Garment }
+import ./dye { Dyes }
+import ./game { Standing }
+import ./shade { look }
+import ./view { View }
+import ./wash { Wash, is_stained, total_drops }
+
+fn owner(view: View, garment: Garment) -> Seat {
+  view.owners[Int(garment)] else panic("everyone has seen a garment that was washed")
+}
+
+fn owned(view: View, garment: Garment) -> Text {
+  "{owner(view, garment).possessive} {garment.title}"
+}
+
+// `view` is from after the wash, when its cards have been turned up.
+pub fn wash_lines(view: View, machine: Machine, wash: Wash) -> List<Text> {
+  if wash.load.is_empty() { return ["Machine {machine.letter} stands empty."] }
+
+  var lines: List<Text> = ["Machine {machine.letter} runs {wash.temperature}. The door opens:"]
+  for garment in wash.load {
+    (before, after) = (total_drops(wash.before, garment), total_drops(wash.after, garment))
+    drops = if before == 0 and after == 0 { "" } else { "{before} -> {after} drops" }
+    lines.push(
+      "  {owned(view, garment).pad_end(25)}{look(wash.after, garment).pad_end(20)}"
+        + "{drops.pad_end(20)}{outcome(wash, garment)}"
+    )
+  }
+
+  culprits = wash.culprits()
+  for (color, culprit) in culprits {
+    lost = wash.lost(culprit, color).with_noun("drop", "drops")
+    verb = if culprit == color.source { "bled" } else { "passed on" }
+    lines.push("  The culprit: {owned(view, culprit)}, which {verb} {lost} of {color}.")
+  }
+
+  if culprits.is_empty() { lines.push("  No new stains, and no culprit.") }
+  if complaint(view, wash) is some(words) { lines.push("  {words}") }
+  lines
+}
+
+fn outcome(wash: Wash, garment: Garment) -> Text {
+  match (is_stained(wash.before, garment), is_stained(wash.after, garment)) {
+    (false, false) => "+{wash.points(garment)}"
+    (true, false) => "+{wash.points(garment)} rescued!"
+    (false, true) => "STAINED"
+    (true, true) => "no points"
+  }
+}
+
+// The computer housemate with the best garment that was newly stained has something to say.
+fn complaint(view: View, wash: Wash) -> Text? {
+  ruined = wash.load.filter(garment => {
+    is_stained(wash.after, garment)
+      and not is_stained(wash.before, garment)
+      and owner(view, garment) != :you
+  })
+
+  garment = try ruined.max_by(garment => garment.pile.points)
+  culprit = wash.culprit(wash.most_gained(garment)) else panic("a new stain has a culprit")
+  (speaker, blamed) = (owner(view, garment), owner(view, culprit))
+  color = look(wash.after, garment)
+  words = if blamed == speaker {
+    "I meant to do that."
+  } else {
+    match (speaker, view.board.week() % 2 == 0) {
+      (:bea, false) => "My {garment.title}! I'm calling a house meeting."
+      (:bea, true) => "I left a NOTE about the {culprit.name}."
+      (:otis, false) => "Honestly? I can pull off {color}."
+      (:otis, true) => "So that's how it is. I know where you keep your whites."
+      (_, false) => "I'm adding the {garment.name} to the spreadsheet."
+      (_, true) => "I did not order {color}."
+    }
+  }
+
+  "{speaker.title}: \"{words}\""
+}
+
+// Returns everyone's points and coins.
+pub fn score_line(board: Board) -> Text {
+  scores = Seat.all.map(seat => "{seat.title} {board.points[Int(seat)]} ({board.coins[Int(seat)]})")
+  "Points (and coins): {scores.join(", ")}"
+}
+
+pub fn dye_lines(dyes: Dyes) -> List<Text> {
+  Color.all.map(color => {
+    (held, rinsed) = (dyes.in_clothes(color), dyes.rinsed(color))
+    "  {color.name.pad_end(7)}{column(held, 4)} drops in clothes + {column(rinsed, 4)} rinsed away"
+      + " = {column(held + rinsed, 4)}"
+  })
+}
+
+fn column(number: Int, width: Size) -> Text { "{number}".pad_start(width) }
+
+pub fn final_lines(standings: [Standing], dyes: Dyes) -> List<Text> {
+  ranked = standings.sorted_by(standing => -standing.total())
+  var lines: List<Text> = ["         washes  wardrobe  coins  total"]
+  for standing in ranked {
+    lines.push(
+      "  {standing.seat.title.pad_end(7)}{column(standing.washed, 6)}"
+        + "{column(standing.clean, 10)}{column(standing.coins, 7)}{column(standing.total(), 7)}"
+    )
+  }
+
+  lines.push("")
+  for standing in ranked {
+    if standing.wardrobe.has(:sock) { lines.push("It was {standing.seat.possessive} red sock.") }
+  }
+
+  for standing in ranked {
+    for garment in standing.wardrobe.filter(garment => is_stained(dyes, garment)) {
+      lines.push(
+        "  Stained for good: {standing.seat.possessive} {garment.title}, in {look(dyes, garment)}."
+      )
+    }
+  }
+
+  winners = ranked.filter(standing => standing.total() == ranked[0].total())
+  lines + ["", verdict(winners.map(standing => standing.seat))]
+}
+
+fn verdict(winners: [Seat]) -> Text {
+  match winners {
+    [:you] => "You win!"
+    [seat] => "{seat.title} wins."
+    else => "{winners.map(seat => seat.title).join(" and ")} share the win."
+  }
+}

@@ -1,0 +1,77 @@
+// A view in which Otis owns the dyed garments, Bea the linen and you the rest.
+fn after_washing(wash: Wash) -> View {
+  var owners: [Seat?; 24] = [none; 24]
+  for garment in wash.load {
+    owners[Int(garment)] = match garment.pile {
+      :dyed => Seat.otis
+      :linen => :bea
+      else => :you
+    }
+  }
+
+  View { seat: :you, board: Board { dyes: wash.after }, hamper: [], cards: [], owners }
+}
+
+fn printed(wash: Wash) -> Text { wash_lines(after_washing(wash), :b, wash).join("\n") }
+
+test "a wash prints the colors and the culprit" {
+  expect printed(Wash(Dyes.new(), [:shirt, :sock, :towel, :cape], :warm)) == """
+    Machine B runs warm. The door opens:
+      your interview shirt     bubblegum pink      0 -> 186 drops      STAINED
+      Otis's red sock          bleeds              1500 -> 750 drops   +3
+      Bea's hotel towel        flamingo pink       0 -> 279 drops      STAINED
+      your vampire cape        clean                                   +3
+      The culprit: Otis's red sock, which bled 750 drops of red.
+      Bea: "My hotel towel! I'm calling a house meeting."
+    """
+}
+
+test "a stain that's passed on is blamed on the garment that carried it" {
+  pink = Wash(Dyes.new(), [:sock, :towel], :hot).after
+  expect printed(Wash(pink, [:towel, :tee], :hot)) == """
+    Machine B runs hot. The door opens:
+      Bea's hotel towel        flamingo pink       675 -> 293 drops    no points
+      your white tee           bubblegum pink      0 -> 150 drops      STAINED
+      The culprit: Bea's hotel towel, which passed on 382 drops of red.
+    """
+}
+
+test "a harmless wash has no culprit" {
+  blue = Wash(Dyes.new(), [:jeans, :shirt], :cold).after
+  expect printed(Wash(blue, [:shirt], :hot)) == """
+    Machine B runs hot. The door opens:
+      your interview shirt     clean               16 -> 6 drops       +8 rescued!
+      No new stains, and no culprit.
+    """
+  expect printed(Wash(blue, [], :hot)) == "Machine B stands empty."
+}
+
+test "the tally accounts for every drop" {
+  expect dye_lines(Wash(Dyes.new(), [:sock, :towel], :hot).after) == [
+    "  red     825 drops in clothes +  675 rinsed away = 1500",
+    "  blue    200 drops in clothes +    0 rinsed away =  200",
+    "  yellow  120 drops in clothes +    0 rinsed away =  120",
+  ]
+}
+
+test "the highest total wins, and a tie is shared" {
+  standings = [
+    Standing { seat: :you, wardrobe: [:towel], washed: 30, clean: 12, coins: 1 },
+    Standing { seat: :bea, wardrobe: [:tee], washed: 25, clean: 16, coins: 6 },
+    Standing { seat: :otis, wardrobe: [:sock], washed: 31, clean: 16, coins: 0 },
+  ]
+  dyes = Wash(Dyes.new(), [:sock, :towel], :hot).after
+  expect final_lines(standings, dyes).join("\n") == """
+             washes  wardrobe  coins  total
+      Bea        25        16      6     47
+      Otis       31        16      0     47
+      You        30        12      1     43
+
+    It was Otis's red sock.
+      Stained for good: your hotel towel, in flamingo pink.
+
+    Bea and Otis share the win.
+    """
+  expect final_lines(standings[..2], dyes).last() == "Bea wins."
+  expect final_lines(standings[..1], dyes).last() == "You win!"
+}
