@@ -76,6 +76,13 @@ pub fn Board.turn(self) -> Turn {
   }
 }
 
+// Returns the turn that ended most recently.
+pub fn Board.last_turn(self) -> Turn {
+  require @step > 0
+
+  Board { ..self, step: @step - 1 }.turn()
+}
+
 test "in a game, everyone gets each task equally often" {
   turns = List.filled_by(weeks * steps_per_week, step => Board { step, dyes: Dyes.new() }.turn())
   seat = each(Seat.all)

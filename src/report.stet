@@ -3,7 +3,7 @@ import ./board { Board, Machine, Seat }
 import ./deck { Color, Garment }
 import ./dye { Dyes }
 import ./game { Standing }
-import ./shade { look }
+import ./shade { drops_text, look }
 import ./view { View }
 import ./wash { Wash, is_stained, total_drops }
 
@@ -31,7 +31,7 @@ pub fn wash_lines(view: View, machine: Machine, wash: Wash) -> List<Text> {
 
   culprits = wash.culprits()
   for (color, culprit) in culprits {
-    lost = wash.lost(culprit, color).with_noun("drop", "drops")
+    lost = drops_text(wash.lost(culprit, color))
     verb = if culprit == color.source { "bled" } else { "passed on" }
     lines.push("  The culprit: {owned(view, culprit)}, which {verb} {lost} of {color}.")
   }

@@ -42,6 +42,11 @@ pub fn look(dyes: Dyes, garment: Garment) -> Text {
   if drops < 50 { stain.pale } else if drops < 200 { stain.strong } else { stain.deep }
 }
 
+// This has no comma in its thousands, to match the columns of numbers beside it.
+pub fn drops_text(drops: Int) -> Text {
+  if drops == 1 { "1 drop" } else { "{drops} drops" }
+}
+
 test "dyes mix, and more of them makes a deeper shade" {
   var dyes = Dyes.new()
   dyes.wash([:jeans, :scarf, :tee], :warm)

@@ -1,0 +1,142 @@
+// What's printed while you play: the machines, your hamper, your notes and everyone's moves.
+import ./board { Machine, Move, Seat, Task, inspect_price, machine_capacity, pull_price }
+import ./deck { Garment }
+import ./shade { drops_text, look }
+import ./tracking
+import ./view { View }
+import ./wash { stain_drops, total_drops }
+
+// A garment with fewer drops than this isn't worth a warning.
+const warning_drops = 3 * stain_drops
+
+// Returns how a garment looks, and its dye, as in "blush pink, 32 drops".
+fn condition(view: View, garment: Garment) -> Text {
+  (dyes, drops) = (view.board.dyes, total_drops(view.board.dyes, garment))
+  if drops == 0 { look(dyes, garment) } else { "{look(dyes, garment)}, {drops_text(drops)}" }
+}
+
+fn card_text(view: View, number: Int) -> Text {
+  card = view.cards[number - 1]
+  garment = card.face else return "{card.owner.possessive}, face down"
+  "{card.owner.possessive} {garment.title} ({condition(view, garment)})"
+}
+
+// Returns the odds on the three garments that are the greatest unseen danger in a machine.
+fn warnings(view: View, machine: Machine) -> List<Text> {
+  var dangers = List<(Garment, F64)>()
+  for garment in Garment.all {
+    is_in_sight = view.cards.any(card => card.machine == machine and card.face == garment)
+    chance = tracking.chance(view, machine, garment)
+    if not is_in_sight and chance > 0.0 and total_drops(view.board.dyes, garment) >= warning_drops {
+      dangers.push((garment, chance))
+    }
+  }
+
+  dangers.sort_by(((garment, chance)) => -chance * F64(total_drops(view.board.dyes, garment)))
+  dangers.first_items(3)
+    .map(((garment, chance)) => "{garment.title} {(100.0 * chance).to_fixed(0)}%")
+}
+
+fn machine_lines(view: View, machine: Machine) -> List<Text> {
+  setter = view.board.dial_setter(machine)
+  dial = if view.board.dials[Int(machine)] is some(temperature) {
+    "set to {temperature}"
+  } else {
+    "{setter.possessive} dial"
+  }
+
+  count = view.cards.count(card => card.machine == machine)
+  var lines: List<Text> = ["Machine {machine.letter}, {count} of {machine_capacity}, {dial}"]
+  for at, card in view.cards {
+    if card.machine == machine {
+      lines.push("{"#{at + 1}".pad_start(5)} {card_text(view, at + 1)}")
+    }
+  }
+
+  odds = warnings(view, machine)
+  if not odds.is_empty() { lines.push("      could hide: {odds.join(", ")}") }
+  lines
+}
+
+fn garment_line(view: View, garment: Garment) -> Text {
+  points = garment.pile.points.with_noun("point", "points")
+  "  {garment.title.pad_end(18)}{points.pad_end(10)}soak {garment.pile.soak}  {condition(view, garment)}"
+}
+
+// Returns the machines, and the hamper too while it's time to load them.
+pub fn table_lines(view: View) -> List<Text> {
+  var lines = Machine.all.flat_map(machine => machine_lines(view, machine))
+  if view.board.turn() is :decide(_, :load) {
+    lines.push("Your hamper")
+    for garment in view.hamper { lines.push(garment_line(view, garment)) }
+  }
+
+  lines
+}
+
+pub fn prompt(view: View, task: Task) -> Text {
+  ask = match task {
+    :load => {
+      machine = Machine.all.first_where(machine => view.has_room(machine))
+        else panic("the machines never all fill")
+      "Add a garment, as in \"{view.hamper[0].name} {machine.name}\""
+    }
+    :dial(machine) => "Set machine {machine.letter}: cold, warm or hot"
+    :last_call => "Last call: Enter to wash"
+  }
+
+  "> {ask}. Or inspect N, pull N, help. ({view.coins().with_noun("coin", "coins")})"
+}
+
+// Returns what the viewer knows of the deal, by the same tracking that the housemates use.
+pub fn note_lines(view: View) -> List<Text> {
+  var lines: List<Text> = ["Who could hold what"]
+  for garment in Garment.all {
+    suspects = tracking.suspects(view, garment).map(seat => seat.title).join(" or ")
+    lines.push("  {garment.title.pad_end(18)}{suspects.pad_end(23)}{condition(view, garment)}")
+  }
+
+  lines
+}
+
+// Describes a move that was just made. `view` is from after it.
+pub fn announce(view: View, mover: Seat, move: Move) -> Text {
+  (who, s) = (mover.title, if mover == :you { "" } else { "s" })
+  match move {
+    :add(_, machine) => {
+      what = if view.cards.last()?.face is some(garment) {
+        "your {garment.title}"
+      } else {
+        "something"
+      }
+
+      "{who} put{s} {what} in machine {machine.letter} (#{view.cards.size})."
+    }
+    :dial(temperature) => {
+      :decide(_, :dial(machine)) = view.board.last_turn() else panic("a dial was just set")
+      "{who} set{s} machine {machine.letter} to {temperature}."
+    }
+    :done => "{who} stand{s} back."
+    :inspect(number) if mover == view.seat =>
+      "{who} pay{s} {inspect_price} to inspect #{number}. It's {card_text(view, number)}."
+    :inspect(number) =>
+      "{who} pay{s} {inspect_price} to inspect #{number}, one of {owner_word(view, number)}."
+    :pull(number) => "{who} pay{s} {pull_price} and pull{s} #{number} out."
+  }
+}
+
+fn owner_word(view: View, number: Int) -> Str {
+  owner = view.cards[number - 1].owner
+  if owner == :you { "yours" } else { owner.possessive }
+}
+
+// The move that's announced names its garment, but the words don't give it away.
+pub proof fn announcing_tells_no_secret(
+  view: View,
+  mover: Seat,
+  a: Garment,
+  b: Garment,
+  machine: Machine,
+) {
+  claim announce(view, mover, :add(a, machine)) == announce(view, mover, :add(b, machine))
+}

@@ -1,0 +1,66 @@
+import ./board { Board }
+import ./dye { Dyes }
+import ./view { CardView }
+
+// It's your second turn. You hold the hoodie, and you've inspected Bea's jeans.
+fn example_view() -> View {
+  var owners: [Seat?; 24] = [none; 24]
+  for garment in [Garment.shirt, :towel, :tee, :vest, :cape, :hoodie] {
+    owners[Int(garment)] = :you
+  }
+
+  owners[Int(Garment.jeans)] = :bea
+  View {
+    seat: :you,
+    board: Board { step: 4, dyes: Dyes.new(), coins: [5, 6, 6, 6] },
+    hamper: [:towel, :vest, :hoodie],
+    cards: [
+      CardView { owner: :you, machine: :a, face: :shirt },
+      CardView { owner: :bea, machine: :a, face: :jeans },
+      CardView { owner: :otis, machine: :c, face: none },
+      CardView { owner: :priya, machine: :c, face: none },
+    ],
+    owners,
+  }
+}
+
+test "the table shows the faces that you know, and odds on the rest" {
+  expect table_lines(example_view()).join("\n") == """
+    Machine A, 2 of 5, your dial
+       #1 your interview shirt (clean)
+       #2 Bea's blue jeans (bleeds, 200 drops)
+    Machine B, 0 of 5, Bea's dial
+    Machine C, 2 of 5, Otis's dial
+       #3 Otis's, face down
+       #4 Priya's, face down
+          could hide: red sock 17%, yellow scarf 17%
+    Your hamper
+      hotel towel       4 points  soak 3  clean
+      string vest       2 points  soak 1  clean
+      faded hoodie      1 point   soak 0  colorfast
+    """
+  expect prompt(example_view(), :load)
+    == "> Add a garment, as in \"towel a\". Or inspect N, pull N, help. (5 coins)"
+}
+
+test "the notes say who could still hold each garment" {
+  expect note_lines(example_view()).last_items(4) == [
+    "  red sock          Otis or Priya          bleeds, 1500 drops",
+    "  blue jeans        Bea                    bleeds, 200 drops",
+    "  yellow scarf      Otis or Priya          bleeds, 120 drops",
+    "  faded hoodie      You                    colorfast",
+  ]
+}
+
+test "a move is announced without what only its mover saw" {
+  var view = example_view()
+  expect announce(view, :priya, :add(:sock, :c)) == "Priya puts something in machine C (#4)."
+  expect announce(view, :otis, :inspect(1)) == "Otis pays 1 to inspect #1, one of yours."
+  expect announce(view, :bea, :inspect(3)) == "Bea pays 1 to inspect #3, one of Otis's."
+  expect announce(view, :you, :inspect(2))
+    == "You pay 1 to inspect #2. It's Bea's blue jeans (bleeds, 200 drops)."
+  expect announce(view, :otis, :pull(3)) == "Otis pays 2 and pulls #3 out."
+
+  view.board.step = 14
+  expect announce(view, :bea, :dial(:hot)) == "Bea sets machine B to hot."
+}
