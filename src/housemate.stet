@@ -36,8 +36,10 @@ fn Plan.worth(self) -> F64 { mean(@gains) }
 
 fn mean(values: [F64]) -> F64 { values.sum() / F64(values.size) }
 
-// Returns the next move for the viewer, whose turn it has to be.
 pub fn choose(view: View, edit rng: random.Rng) -> Move {
+  // A housemate is never handed someone else's view.
+  require view.board.turn() is :decide(mover, _) and mover == view.seat
+
   :decide(_, task) = view.board.turn() else panic("it's a housemate's turn")
   var guesses = List.filled_by(guess_count, _ => tracking.guess(view, edit rng))
   match task {
