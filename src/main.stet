@@ -12,6 +12,7 @@ import ./guide
 import ./housemate
 import ./report
 import ./screen
+import ./shade
 import ./view { View }
 
 // A face-down card game at a shared laundry.
@@ -25,7 +26,10 @@ Options is cli.Cli { seed as "--seed N" }
 type Left {}
 
 fn print(lines: [Text]) {
-  for line in lines { Console.print(line) }
+  is_colored = Terminal.is_terminal(:output) and Env.get("NO_COLOR") is none
+  for line in lines {
+    Console.print(if is_colored { shade.paint(line) } else { line })
+  }
 }
 
 // Prompts until the player names a move, and answers their other commands meanwhile.
@@ -56,7 +60,7 @@ fn your_turn(edit game: Game, edit input: io.Reader, task: Task) {
       continue
     }
 
-    Console.print(screen.announce(game.view(:you), :you, move))
+    print([screen.announce(game.view(:you), :you, move)])
   }
 }
 

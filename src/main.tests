@@ -1,5 +1,5 @@
 // These tests run the real main on a simulated machine.
-import server/scenarios { run_command }
+import server/scenarios { run_command, start_command }
 
 fn with_game(scene: fn()) { scenarios.run(main, autostart: false, scene) }
 
@@ -83,6 +83,17 @@ test "quitting, or the end of the input, leaves politely" with scenarios {
   with_game(() => {
     goodbye = "(6 coins)\nYou leave your washing to its fate.\nTo play this deal again: --seed 7\n"
     expect output_of(each("", "quit\ntowel a\n", "rules\nhelp\nnotes\n")).ends_with(goodbye)
+  })
+}
+
+test "there's color on a terminal, and none in a pipe" with scenarios {
+  with_game(() => {
+    expect not output_of("notes\n").contains("\u{1b}")
+
+    process = start_command("--seed 7", has_terminal: true)
+    process.type_text("notes\nquit\n")
+    expect process.wait_for_exit(1m) == 0
+    expect process.terminal_output().contains("\u{1b}[38;5;196mred sock\u{1b}[0m")
   })
 }
 

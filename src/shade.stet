@@ -3,14 +3,21 @@ import ./deck { Color, Garment }
 import ./dye { Dyes }
 import ./wash { is_stained, total_drops }
 
-table Hue | pale: Str        | strong: Str      | deep: Str {
-  pink    | "blush pink"     | "bubblegum pink" | "flamingo pink"
-  blue    | "baby blue"      | "sky blue"       | "denim blue"
-  yellow  | "buttermilk"     | "custard yellow" | "mustard"
-  purple  | "lilac"          | "lavender"       | "plum"
-  orange  | "peach"          | "salmon"         | "traffic-cone orange"
-  green   | "mint"           | "pea green"      | "swamp green"
-  brown   | "dishwater gray" | "mushroom"       | "mud brown"
+// `ink` is the nearest of a terminal's 256 colors.
+table Hue | pale: Str        | strong: Str      | deep: Str             | ink: u8 {
+  pink    | "blush pink"     | "bubblegum pink" | "flamingo pink"       | 205
+  blue    | "baby blue"      | "sky blue"       | "denim blue"          | 33
+  yellow  | "buttermilk"     | "custard yellow" | "mustard"             | 178
+  purple  | "lilac"          | "lavender"       | "plum"                | 135
+  orange  | "peach"          | "salmon"         | "traffic-cone orange" | 208
+  green   | "mint"           | "pea green"      | "swamp green"         | 71
+  brown   | "dishwater gray" | "mushroom"       | "mud brown"           | 137
+}
+
+table source_ink(color: Color) -> u8 {
+  :red    => 196
+  :blue   => Hue.blue.ink
+  :yellow => Hue.yellow.ink
 }
 
 table mix(has_red: Bool, has_blue: Bool, has_yellow: Bool) -> Hue {
@@ -46,6 +53,29 @@ pub fn look(dyes: Dyes, garment: Garment) -> Text {
 pub fn drops_text(drops: Int) -> Text {
   if drops == 1 { "1 drop" } else { "{drops} drops" }
 }
+
+// Colors the names of the shades and the dyed garments, in text that's already laid out.
+pub fn paint(text: Str) -> Text {
+  var painted = "{text}"
+  for stain in Hue.all {
+    for name in [stain.pale, stain.strong, stain.deep] {
+      painted = in_ink(painted, name, stain.ink)
+    }
+  }
+
+  for color in Color.all {
+    painted = in_ink(painted, color.source.title, source_ink(color))
+  }
+
+  painted
+}
+
+fn in_ink(text: Str, name: Str, ink: u8) -> Text {
+  text.replace(name, "\u{1b}[38;5;{ink}m{name}\u{1b}[0m")
+}
+
+expect paint("a red sock, a mint tee")
+  == "a \u{1b}[38;5;196mred sock\u{1b}[0m, a \u{1b}[38;5;71mmint\u{1b}[0m tee"
 
 test "dyes mix, and more of them makes a deeper shade" {
   var dyes = Dyes.new()
