@@ -1,5 +1,4 @@
 // The referee. It alone knows the deal and the face-down cards, and it checks every move.
-import arrays
 import random
 import ./board { Board, Machine, Move, Seat, hamper_size, machine_capacity, price, steps_per_week }
 import ./deck { Garment, Pile, garment_count }
@@ -56,12 +55,13 @@ pub fn Game.new(seed: Int) -> Game {
   }
 
   is_in_hamper = fill_hampers(owners, Dyes.new(), edit rng)
-  seen = arrays.map(owners, owner => only(owner))
+  var seen = [[false; 4]; garment_count]
+  for at in 0..garment_count { seen[at] = only(owners[at]) }
   Game { board: Board { dyes: Dyes.new() }, owners, is_in_hamper, cards: [], seen, rng }
 }
 
 // Returns a flag for each seat, with just this one's set.
-fn only(seat: Seat) -> [Bool; 4] { arrays.filled_by(at => at == Int(seat)) }
+fn only(seat: Seat) -> [Bool; 4] { [seat == :you, seat == :bea, seat == :otis, seat == :priya] }
 
 // Nobody will wear a stained garment, so those fill a hamper first. The rest are picked at random.
 fn fill_hampers(
@@ -88,6 +88,19 @@ fn Game.can_load(self, seat: Seat, garment: Garment) -> Bool {
 
 fn Game.has_seen(self, seat: Seat, garment: Garment) -> Bool { @seen[Int(garment)][Int(seat)] }
 
+fn Game.known_owners(self, seat: Seat) -> [Seat?; garment_count] {
+  claim every at in 0..garment_count {
+    result[at] == if @seen[at][Int(seat)] { some(@owners[at]) } else { none }
+  }
+
+  var known: [Seat?; garment_count] = [none; garment_count]
+  for at in 0..garment_count {
+    if @seen[at][Int(seat)] { known[at] = @owners[at] }
+  }
+
+  known
+}
+
 pub fn Game.view(self, seat: Seat) -> View {
   claim result.seat == seat and result.board == @board
 
@@ -100,7 +113,7 @@ pub fn Game.view(self, seat: Seat) -> View {
       machine: card.machine,
       face: if card.is_seen_by[Int(seat)] { some(card.garment) } else { none },
     }),
-    owners: arrays.filled_by(at => if @seen[at][Int(seat)] { some(@owners[at]) } else { none }),
+    owners: @known_owners(seat),
   }
 }
 
@@ -242,6 +255,14 @@ pub fn Game.play(edit self, move: Move) {
   if move is not :inspect(_) | :pull(_) { @board.step += 1 }
 }
 
+fn turn_face_up(edit seen: [[Bool; 4]; garment_count], load: [Garment]) {
+  claim every garment: Garment {
+    seen[Int(garment)] == if load.has(garment) { [true; 4] } else { (old seen)[Int(garment)] }
+  }
+
+  for garment in load { seen[Int(garment)] = [true; 4] }
+}
+
 // Runs the machine whose turn it is, scores its load and hands it back.
 pub fn Game.run_machine(edit self) -> Wash {
   require @board.turn() is :wash(_)
@@ -281,7 +302,7 @@ pub fn Game.run_machine(edit self) -> Wash {
     @board.points[Int(@owners[Int(garment)])] += wash.points(garment)
   }
 
-  @seen = arrays.filled_by(at => if wash.load.has(Garment.all[at]) { [true; 4] } else { @seen[at] })
+  turn_face_up(edit @seen, wash.load)
   for edit card in @cards {
     if card.machine == machine { card.machine = none }
   }
