@@ -199,6 +199,13 @@ pub fn Game.play(edit self, move: Move) {
       and @is_in_hamper[Int(@cards[number - 1].garment)]
   }
 
+  // A garment goes where it's put, and no move takes it out again but pulling that very card.
+  claim if succeeds and move is :add(garment, machine) { @load(machine).has(garment) }
+  claim @cards.size >= (old @cards).size and every at, card in old @cards {
+    @cards[at].garment == card.garment
+      and @cards[at].machine == if succeeds and move == :pull(at + 1) { none } else { card.machine }
+  }
+
   // The mover pays 1 coin to inspect and 2 to pull, and nobody pays anything else.
   spec cost = if move is :inspect(_) { 1 } else if move is :pull(_) { 2 } else { 0 }
   claim if succeeds and (old @board).turn() is :decide(mover, _) {
