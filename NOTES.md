@@ -5,6 +5,8 @@ SPEC.md is a brief, so the deck, the prices and the length of a game were chosen
 - It names one red sock, but says that a wash prints "the colors". Two weaker dyes, blue and yellow,
   were added so that there are colors to mix.
 - It doesn't say what a housemate pays with. Each has a purse of coins that lasts the whole game.
+- Should the sock's owner be handicapped? It's left as luck of the deal: in 200 games between computer
+  housemates, its owner won about four in ten.
 
 ## Rules that must always hold
 1. Dye is never made or lost. Each drop is in a garment, or has been counted as rinsed away.
@@ -15,3 +17,18 @@ SPEC.md is a brief, so the deck, the prices and the length of a game were chosen
 5. Nobody is blamed falsely. The culprit is the garment that lost the most of that dye in that load.
 6. I pay the listed price and never go into debt, and a move that's refused changes nothing.
 7. A game never gets stuck: whoever's turn it is has a move that ends it.
+
+## Other rules
+The game's `rules` command gives the rules of play. These aren't in it, or in README.md.
+- You lead in week 1, and the lead moves on one seat a week. The leader and the next two set the
+  dials of machines A, B and C, so whoever loads last sets none.
+- Dye moves in whole drops, one color at a time. What runs is rounded down, and what doesn't divide
+  into equal shares is rinsed away, so a few drops in the water may reach no garment.
+- Dyed garments and synthetics soak up nothing, and are never stained.
+- A wash has a culprit only if a garment comes out stained and with more dye than before. There's one
+  for each color that such a garment gained the most of. In a tie, it's the one played first.
+- Everyone sees who inspects or pulls which card, but not its face. Neither ends the turn.
+- A pulled garment may be played again on a later loading turn that week. It earns no extra turn.
+- "Could hide" lists at most three garments, of those with 30 drops or more, the worst first.
+- Equal totals share the win.
+- Quitting, or the end of the input, abandons the game and exits with 0. Nothing is saved.
