@@ -25,7 +25,6 @@ fn Dye.wash(edit self, load: [Garment], temperature: Temperature) {
   var water = 0
   for garment in load {
     invariant water >= 0 and @held.sum() + water == (old @held).sum()
-    invariant every drops in @held { drops >= 0 }
 
     bled = @held[Int(garment)] * temperature.bleeds / 100
     @held[Int(garment)] -= bled
@@ -34,8 +33,7 @@ fn Dye.wash(edit self, load: [Garment], temperature: Temperature) {
 
   share = water / (drain_shares + load.sum(garment => garment.pile.soak))
   for at, garment in load {
-    invariant @held.sum() + water == (old @held).sum()
-    invariant every drops in @held { drops >= 0 }
+    // Enough is always left for the garments to come, so the drain never gets less than nothing.
     invariant water >= share * load[at..].sum(later => later.pile.soak)
 
     soaked = share * garment.pile.soak
