@@ -1,5 +1,5 @@
 // The computer housemates. One imagines many deals that fit its view, washes each in its head, and
-// makes the move that does best on average. This module mustn't import the game, which has secrets.
+// makes the move that does best on average. The limits in package.stet keep it from the referee.
 import random
 import ./board {
   Machine, Move, Seat, inspect_price, loads_each, machine_capacity, pull_price, weeks,
