@@ -25,6 +25,26 @@ Options is cli.Cli { seed as "--seed N" }
 // The player quit, or the input ended.
 type Left {}
 
+// Any view that could reach the screen is yours. Another's is only made to choose their move.
+claim never uses Game.view except [your_view, housemate_choice]
+claim never uses housemate.choose except [housemate_choice]
+
+fn your_view(game: Game) -> View {
+  claim result == game.view(:you)
+
+  game.view(:you)
+}
+
+fn housemate_choice(game: Game, edit rng: random.Rng) -> Move uses nothing {
+  // A housemate chooses from the view of whoever's turn it is, just as the referee gave it.
+  claim before housemate.choose(view, _) {
+    game.board.turn() is :decide(mover, _) and view == game.view(mover)
+  }
+
+  :decide(seat, _) = game.board.turn() else panic("it's a housemate's turn")
+  housemate.choose(game.view(seat), edit rng)
+}
+
 fn print(lines: [Text]) {
   is_colored = Terminal.is_terminal(:output) and Env.get("NO_COLOR") is none
   for line in lines {
@@ -50,29 +70,34 @@ fn ask(edit input: io.Reader, view: View, prompt: Str) -> Move {
 }
 
 fn your_turn(edit game: Game, edit input: io.Reader, task: Task) {
-  print([""] + screen.table_lines(game.view(:you)))
+  print([""] + screen.table_lines(your_view(game)))
   step = game.board.step
   while game.board.step == step {
-    view = game.view(:you)
+    view = your_view(game)
     move = ask(edit input, view, screen.prompt(view, task))
     game.play(move) catch refusal {
       Console.print(guide.explain(refusal))
       continue
     }
 
-    print([screen.announce(game.view(:you), :you, move)])
+    print([screen.announce(your_view(game), :you, move)])
   }
 }
 
 fn housemate_move(edit game: Game, seat: Seat, edit rng: random.Rng) {
-  move = housemate.choose(game.view(seat), edit rng)
+  // The move may name a face-down card, so all that's printed is its announcement in your view.
+  claim before Console.print(line) {
+    any screen.announce(seen, _, _) returned words { seen.seat == :you and line == words }
+  }
+
+  move = housemate_choice(game, edit rng)
   game.play(move) catch refusal { panic("{seat.title} made an illegal move: {refusal}") }
-  Console.print(screen.announce(game.view(:you), seat, move))
+  Console.print(screen.announce(your_view(game), seat, move))
 }
 
 fn run_machine(edit game: Game, machine: Machine) {
   wash = game.run_machine()
-  print([""] + report.wash_lines(game.view(:you), machine, wash))
+  print([""] + report.wash_lines(your_view(game), machine, wash))
 }
 
 // Prints the tally and waits, so that the washes don't scroll away unread.
@@ -99,7 +124,7 @@ fn play(seed: Int) {
       }
     }
 
-    end_week(edit input, game.view(:you))
+    end_week(edit input, your_view(game))
   }
 
   standings = Seat.all.map(seat => game.standing(seat))

@@ -1,5 +1,6 @@
 // These tests run the real main on a simulated machine.
 import server/scenarios { run_command, start_command }
+import ./deck { Garment }
 
 fn with_game(scene: fn()) { scenarios.run(main, autostart: false, scene) }
 
@@ -20,28 +21,103 @@ fn typed(move: Move) -> Text {
   }
 }
 
-test "a whole game that's typed in ends as it does when it's played directly" with scenarios {
-  set_time_limit(120s)
-  seed = each(1, 2, 3)
+// Plays a game directly. Returns it, and the lines to type for it, with `asides` before each move.
+fn played_directly(seed: Int, asides: Str = "") -> (Game, Text) {
   var game = Game(seed), theirs = random.stream(seed, 1), yours = random.new(0), input = ""
   while game.board.turn() != :over {
     if game.board.turn() is :decide(seat, _) {
       edit rng = if seat == :you { yours } else { theirs }
       move = housemate.choose(game.view(seat), edit rng)
-      if seat == :you { input += typed(move) }
+      if seat == :you { input += asides + typed(move) }
       game.play(move)
     } else {
       _ = game.run_machine()
-      if game.board.step % steps_per_week == 0 { input += "\n" }
+      if game.board.step % steps_per_week == 0 { input += asides + "\n" }
     }
   }
 
+  (game, input)
+}
+
+test "a whole game that's typed in ends as it does when it's played directly" with scenarios {
+  set_time_limit(120s)
+  seed = each(1, 2, 3)
+  (game, input) = played_directly(seed)
   ending = report.final_lines(Seat.all.map(seat => game.standing(seat)), game.board.dyes).join("\n")
   with_game(() => {
     outcome = run_command("--seed {seed}", input: input)
     expect outcome.exit_code == 0
     expect outcome.stdout.ends_with("{ending}\nTo play this deal again: --seed {seed}\n")
     expect outcome.stdout.count("Where the dye is") == 4
+  })
+}
+
+// Reads a game's output as a player would, and keeps its own record of what they may know.
+type Onlooker {
+  owners: Map<Garment, Seat>,
+  known: Set<Garment>,          // those that are yours, or that you've inspected or seen washed
+  paid_for: Set<Text> = Set(),  // this week's inspected cards, such as "#3"
+  heading: Text = "",           // the last line that wasn't indented
+}
+
+fn Onlooker.new(game: Game) -> Onlooker {
+  var owners = Map<Garment, Seat>()
+  for seat in Seat.all {
+    for garment in game.standing(seat).wardrobe { owners[garment] = seat }
+  }
+
+  Onlooker { owners, known: Set.of(game.standing(:you).wardrobe) }
+}
+
+fn Onlooker.could_hold(self, seat: Seat, garment: Garment) -> Bool {
+  if @known.has(garment) { return @owners.get(garment) == seat }
+
+  not @known.any(other => other.pile == garment.pile and @owners.get(other) == seat)
+}
+
+fn Onlooker.read(edit self, line: Str) {
+  words = line.split_in(ascii_set(" .,:\"()")).filter(word => word != "")
+  named = Garment.all.filter(garment => words.has(garment.name))
+  if not line.starts_with(" ") { @heading = line }
+  if line.starts_with("=== Week") { @paid_for.clear() }
+
+  if line.starts_with("You pay 1 to inspect") {
+    @paid_for.add(words[5])
+    @known.extend(named)
+  } else if @heading.ends_with("The door opens:") {
+    @known.extend(named)
+  } else if @heading == "Who could hold what" {
+    for garment in named {
+      expect Seat.all.all(seat => words.has(seat.title) == @could_hold(seat, garment))
+    }
+  } else if words.first() is some(card) and @paid_for.has(card) {
+    expect named.size == 1 and @known.has(named[0])
+  } else if not line.contains("could hide:") {
+    expect named.all(garment => @owners.get(garment) == :you)
+  }
+}
+
+test "no line names another's garment, unless you paid to see it or it's washed" with scenarios {
+  set_time_limit(120s)
+  seed = each(4, 5, 6, 7)
+  (game, input) = played_directly(seed, asides: "look\nnotes\n")
+  with_game(() => {
+    output = run_command("--seed {seed}", input: input).stdout
+    (during, some(_)) = output.trim_prefix(guide.welcome).cut_text("=== The final count ===")
+      else panic("the game didn't end")
+    var onlooker = Onlooker(game)
+    for line in during.lines() { onlooker.read(line) }
+  })
+}
+
+test "the others' cards are announced face down" with scenarios {
+  with_game(() => {
+    expect output_of("towel a\n").contains("""
+      You put your hotel towel in machine A (#1).
+      Bea puts something in machine B (#2).
+      Otis puts something in machine B (#3).
+      Priya puts something in machine C (#4).
+      """)
   })
 }
 
