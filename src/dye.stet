@@ -15,7 +15,31 @@ fn Dye.new(color: Color) -> Dye {
   Dye { color, held, rinsed: 0 }
 }
 
+// The rule of a wash, in the numbers of the rules of play. This many drops run from a garment.
+spec fn Dye.runs_from(self, garment: Garment, temperature: Temperature) -> Int {
+  @held[Int(garment)] * temperature.bleeds / 100
+}
+
+// Each garment of the load then soaks up its shares of all that ran, and the drain takes three.
+spec fn Dye.held_after(self, load: [Garment], temperature: Temperature, garment: Garment) -> Int {
+  if not load.has(garment) { return @held[Int(garment)] }
+
+  water = load.sum(each => @runs_from(each, temperature))
+  share = water / (3 + load.sum(each => each.pile.soak))
+  @held[Int(garment)] - @runs_from(garment, temperature) + share * garment.pile.soak
+}
+
+pub spec fn has_no_repeats(load: [Garment]) -> Bool {
+  every i in 0..load.size, j in 0..i { load[i] != load[j] }
+}
+
 fn Dye.wash(edit self, load: [Garment], temperature: Temperature) {
+  claim if has_no_repeats(load) {
+    every garment: Garment {
+      @held[Int(garment)] == (old self).held_after(load, temperature, garment)
+    }
+  }
+
   claim @color == old @color
   claim @rinsed >= old @rinsed
   claim every garment: Garment {
@@ -23,8 +47,19 @@ fn Dye.wash(edit self, load: [Garment], temperature: Temperature) {
   }
 
   var water = 0
-  for garment in load {
+  for at, garment in load {
     invariant water >= 0 and @held.sum() + water == (old @held).sum()
+    invariant if has_no_repeats(load) {
+      water == load[..at].sum(each => (old self).runs_from(each, temperature))
+    }
+
+    invariant if has_no_repeats(load) {
+      every i, each in load {
+        @held[Int(each)]
+          == (old @held)[Int(each)]
+            - if i < at { (old self).runs_from(each, temperature) } else { 0 }
+      }
+    }
 
     bled = @held[Int(garment)] * temperature.bleeds / 100
     @held[Int(garment)] -= bled
@@ -35,6 +70,14 @@ fn Dye.wash(edit self, load: [Garment], temperature: Temperature) {
   for at, garment in load {
     // Enough is always left for the garments to come, so the drain never gets less than nothing.
     invariant water >= share * load[at..].sum(later => later.pile.soak)
+    invariant if has_no_repeats(load) {
+      every i, each in load {
+        @held[Int(each)]
+          == (old @held)[Int(each)]
+            - (old self).runs_from(each, temperature)
+            + if i < at { share * each.pile.soak } else { 0 }
+      }
+    }
 
     soaked = share * garment.pile.soak
     @held[Int(garment)] += soaked
@@ -49,7 +92,13 @@ fn Dye.wash(edit self, load: [Garment], temperature: Temperature) {
 pub type Dyes { by_color: [Dye; 3] }
   claim every color: Color { @by_color[Int(color)].color == color }
 
-pub fn Dyes.new() -> Dyes { Dyes { by_color: [Dye(:red), Dye(:blue), Dye(:yellow)] } }
+pub fn Dyes.new() -> Dyes {
+  claim every color: Color, garment: Garment {
+    result.drops(garment, color) == if garment == color.source { color.supply } else { 0 }
+  }
+
+  Dyes { by_color: [Dye(:red), Dye(:blue), Dye(:yellow)] }
+}
 
 pub fn Dyes.drops(self, garment: Garment, color: Color) -> Int {
   @by_color[Int(color)].held[Int(garment)]
@@ -59,7 +108,21 @@ pub fn Dyes.in_clothes(self, color: Color) -> Int { @by_color[Int(color)].held.s
 
 pub fn Dyes.rinsed(self, color: Color) -> Int { @by_color[Int(color)].rinsed }
 
+// Returns whether this is the dye `before`, after one wash of that load at that temperature.
+pub spec fn Dyes.is_washed_from(
+  self,
+  before: Dyes,
+  load: [Garment],
+  temperature: Temperature,
+) -> Bool {
+  every color: Color, garment: Garment {
+    @drops(garment, color) == before.by_color[Int(color)].held_after(load, temperature, garment)
+  }
+}
+
 pub fn Dyes.wash(edit self, load: [Garment], temperature: Temperature) {
+  claim if has_no_repeats(load) { @is_washed_from(old self, load, temperature) }
+
   // A wash touches only its own load, and nothing comes back out of the drain.
   claim every color: Color, garment: Garment {
     if not load.has(garment) { @drops(garment, color) == (old self).drops(garment, color) }

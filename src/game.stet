@@ -1,8 +1,8 @@
 // The referee. It alone knows the deal and the face-down cards, and it checks every move.
 import random
 import ./board { Board, Machine, Move, Seat, hamper_size, machine_capacity, price, steps_per_week }
-import ./deck { Garment, Pile, garment_count }
-import ./dye { Dyes }
+import ./deck { Color, Garment, Pile, garment_count }
+import ./dye { Dyes, has_no_repeats }
 import ./view { CardView, View }
 import ./wash { Wash, is_stained, kept_points }
 
@@ -146,6 +146,7 @@ pub proof fn secrets_dont_show(a: Game, b: Game, seat: Seat) {
 }
 
 fn Game.load(self, machine: Machine) -> List<Garment> {
+  claim has_no_repeats(result)
   claim every garment: Garment {
     result.has(garment) == @cards.any(card => card.garment == garment and card.machine == machine)
   }
@@ -281,6 +282,14 @@ pub fn Game.run_machine(edit self) -> Wash {
     and every card in @cards { card.machine != machine }
   claim result.before == old @board.dyes and result.after == @board.dyes
   claim @board.coins == old @board.coins
+
+  // The dye is what that one wash makes of it, and no garment outside the machine is touched.
+  claim @board.dyes.is_washed_from(old @board.dyes, result.load, result.temperature)
+  claim every color: Color, garment: Garment {
+    if not result.load.has(garment) {
+      @board.dyes.drops(garment, color) == (old @board).dyes.drops(garment, color)
+    }
+  }
 
   // Each garment scores for its owner, and for nobody else.
   claim every seat: Seat {

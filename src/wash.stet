@@ -1,6 +1,6 @@
 // Judges a wash: what came out stained, what scores, and which garment is to blame.
 import ./deck { Color, Garment, Temperature }
-import ./dye { Dyes }
+import ./dye { Dyes, has_no_repeats }
 
 // A stain shows once a garment holds this many drops, of all colors together.
 pub const stain_drops = 10
@@ -26,6 +26,7 @@ pub type Wash {
   pub readonly before: Dyes,
   pub readonly after: Dyes,
 }
+  claim if has_no_repeats(@load) { @after.is_washed_from(@before, @load, @temperature) }
 
 pub fn Wash.new(before: Dyes, load: [Garment], temperature: Temperature) -> Wash {
   claim result.load == load and result.temperature == temperature and result.before == before
