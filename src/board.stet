@@ -40,7 +40,7 @@ pub table price(move: Move) -> Size {
 // A week is three rounds of loading, the three dials, a round of last calls and the three washes.
 const first_dial = 4 * loads_each
 const first_last_call = first_dial + 3
-const first_wash = first_last_call + 4
+pub const first_wash = first_last_call + 4
 pub const steps_per_week = first_wash + 3
 
 pub data Board {

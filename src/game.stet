@@ -1,6 +1,8 @@
 // The referee. It alone knows the deal and the face-down cards, and it checks every move.
 import random
-import ./board { Board, Machine, Move, Seat, hamper_size, machine_capacity, price, steps_per_week }
+import ./board {
+  Board, Machine, Move, Seat, first_wash, hamper_size, machine_capacity, price, steps_per_week,
+}
 import ./deck { Color, Garment, Pile, garment_count }
 import ./dye { Dyes, has_no_repeats }
 import ./view { CardView, View }
@@ -27,6 +29,10 @@ pub type Game {
     if @cards[i].machine is not none and @cards[j].machine is not none {
       @cards[i].garment != @cards[j].garment
     }
+  }
+  // No garment is left in a machine that has run, so none is there when a week ends.
+  claim every card in @cards {
+    if card.machine is some(machine) { @board.step % steps_per_week <= first_wash + Int(machine) }
   }
   // Nobody is ever in debt.
   claim every coins in @board.coins { coins >= 0 }
@@ -88,6 +94,11 @@ fn Game.can_load(self, seat: Seat, garment: Garment) -> Bool {
 
 fn Game.has_seen(self, seat: Seat, garment: Garment) -> Bool { @seen[Int(garment)][Int(seat)] }
 
+// A garment that's in no machine is with its owner, in their hamper or their wardrobe.
+spec fn Game.is_in(self, garment: Garment, machine: Machine) -> Bool {
+  @cards.any(card => card.garment == garment and card.machine == machine)
+}
+
 fn Game.known_owners(self, seat: Seat) -> [Seat?; garment_count] {
   claim every at in 0..garment_count {
     result[at] == if @seen[at][Int(seat)] { some(@owners[at]) } else { none }
@@ -147,9 +158,7 @@ pub proof fn secrets_dont_show(a: Game, b: Game, seat: Seat) {
 
 fn Game.load(self, machine: Machine) -> List<Garment> {
   claim has_no_repeats(result)
-  claim every garment: Garment {
-    result.has(garment) == @cards.any(card => card.garment == garment and card.machine == machine)
-  }
+  claim every garment: Garment { result.has(garment) == @is_in(garment, machine) }
 
   @cards.filter(card => card.machine == machine).map(card => card.garment)
 }
@@ -282,6 +291,26 @@ pub fn Game.run_machine(edit self) -> Wash {
     and every card in @cards { card.machine != machine }
   claim result.before == old @board.dyes and result.after == @board.dyes
   claim @board.coins == old @board.coins
+
+  // The load goes back to its owners, and every other garment stays in the machine that it's in.
+  claim every garment: Garment, machine: Machine {
+    @is_in(garment, machine)
+      == ((old self).is_in(garment, machine) and not result.load.has(garment))
+  }
+
+  // The last machine ends the week. Until then, the cards, the hampers and the dials stay put.
+  claim @board.step == old @board.step + 1
+  claim if (old @board).turn() == :wash(:c) {
+    @cards.is_empty()
+  } else {
+    @cards.size == (old @cards).size
+      and @is_in_hamper == old @is_in_hamper
+      and @board.dials == old @board.dials
+      and every at, card in old @cards {
+        @cards[at].machine == card.machine
+          or (@cards[at].machine is none and result.load.has(card.garment))
+      }
+  }
 
   // The dye is what that one wash makes of it, and no garment outside the machine is touched.
   claim @board.dyes.is_washed_from(old @board.dyes, result.load, result.temperature)

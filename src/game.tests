@@ -107,6 +107,18 @@ test "a card is face down to all but its owner and whoever inspected it" {
   expect game.view(:bea).owners[Int(third)] is none
 }
 
+test "a wash hands back its own load, and leaves the other machines alone" (seed: Int) {
+  var game = Game(seed), rng = random.new(seed)
+  while game.board.turn() != :over {
+    var loads = Machine.all.map(machine => game.load(machine))
+    turn = game.board.turn()
+    if game.advance(edit rng) is some(wash) and turn is :wash(ran) {
+      expect wash.load == replace(edit loads[Int(ran)], [])
+      expect Machine.all.map(machine => game.load(machine)) == loads
+    }
+  }
+}
+
 test "trading two garments that I've never seen changes nothing that I see or may do" (
   seed: Int,
   seat: Seat,
