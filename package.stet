@@ -6,4 +6,5 @@ limits src/main.stet
   // No housemate cheats, and the screen tells no secret: neither can call the referee, or read the
   // seed and deal the cards again. The final count is public, so any module may add one up.
   only src/main may use src/game.stet except src/game.Standing.total
+  only src/game may use src/dealer.stet
   only src/main may use ports

@@ -58,7 +58,11 @@ pub table Temperature | bleeds: Percent | bonus: Size {
 
 pub type Percent = Int where 0 <= it <= 100
 
-pub fn Pile.garments(self) -> List<Garment> { Garment.all.filter(garment => garment.pile == self) }
+pub fn Pile.garments(self) -> List<Garment> {
+  claim result.size == 4 and every at, garment in result { Int(garment) == 4 * Int(self) + at }
+
+  Garment.all.filter(garment => garment.pile == self)
+}
 
 expect Garment.all.size == garment_count
 expect Pile.all.all(pile => pile.garments().size == 4)

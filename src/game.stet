@@ -1,9 +1,8 @@
 // The referee. It alone knows the deal and the face-down cards, and it checks every move.
 import random
-import ./board {
-  Board, Machine, Move, Seat, first_wash, hamper_size, machine_capacity, price, steps_per_week,
-}
-import ./deck { Color, Garment, Pile, garment_count }
+import ./board { Board, Machine, Move, Seat, first_wash, machine_capacity, price, steps_per_week }
+import ./dealer
+import ./deck { Color, Garment, garment_count }
 import ./dye { Dyes, has_no_repeats }
 import ./view { CardView, View }
 import ./wash { Wash, is_stained, kept_points }
@@ -21,6 +20,8 @@ pub type Game {
 }
   // No garment ever changes hands.
   claim every method { @owners == old @owners }
+  // Everyone owns one garment from each pile.
+  claim dealer.is_fair_deal(@owners)
   // No garment is in two places at once.
   claim every card in @cards {
     if card.machine is not none { not @is_in_hamper[Int(card.garment)] }
@@ -47,20 +48,23 @@ pub type Refusal =
   | too_few_coins
 
 pub fn Game.new(seed: Int) -> Game {
+  // Everyone starts level, with a full hamper, and all the dye is in its sources.
+  claim result.board.step == 0 and result.board.dyes == Dyes.new()
+  claim every seat: Seat {
+    result.board.points[Int(seat)] == 0
+      and result.board.coins[Int(seat)] == 6
+      and result.hamper_count(seat) == 4
+  }
+
   // At first, everyone has seen their own cards and no others.
   claim result.cards.is_empty()
   claim every seat: Seat, garment: Garment {
     result.has_seen(seat, garment) == (result.owner(garment) == seat)
   }
 
-  var rng = random.new(seed), owners = [Seat.you; garment_count]
-  for pile in Pile.all {
-    var seats = copy Seat.all
-    rng.shuffle(edit seats)
-    for at, garment in pile.garments() { owners[Int(garment)] = seats[at] }
-  }
-
-  is_in_hamper = fill_hampers(owners, Dyes.new(), edit rng)
+  var rng = random.new(seed)
+  owners = dealer.deal(edit rng)
+  is_in_hamper = dealer.fill_hampers(owners, Dyes.new(), edit rng)
   var seen = [[false; 4]; garment_count]
   for at in 0..garment_count { seen[at] = only(owners[at]) }
   Game { board: Board { dyes: Dyes.new() }, owners, is_in_hamper, cards: [], seen, rng }
@@ -69,27 +73,14 @@ pub fn Game.new(seed: Int) -> Game {
 // Returns a flag for each seat, with just this one's set.
 fn only(seat: Seat) -> [Bool; 4] { [seat == :you, seat == :bea, seat == :otis, seat == :priya] }
 
-// Nobody will wear a stained garment, so those fill a hamper first. The rest are picked at random.
-fn fill_hampers(
-  owners: [Seat; garment_count],
-  dyes: Dyes,
-  edit rng: random.Rng,
-) -> [Bool; garment_count] {
-  var is_in_hamper = [false; garment_count]
-  for seat in Seat.all {
-    var wardrobe = Garment.all.filter(garment => owners[Int(garment)] == seat)
-    rng.shuffle(edit wardrobe)
-    wardrobe.sort_by(garment => not is_stained(dyes, garment))
-    for garment in wardrobe[..hamper_size] { is_in_hamper[Int(garment)] = true }
-  }
-
-  is_in_hamper
-}
-
 fn Game.owner(self, garment: Garment) -> Seat { @owners[Int(garment)] }
 
 fn Game.can_load(self, seat: Seat, garment: Garment) -> Bool {
   @owner(garment) == seat and @is_in_hamper[Int(garment)]
+}
+
+spec fn Game.hamper_count(self, seat: Seat) -> Int {
+  dealer.hamper_count(@owners, @is_in_hamper, seat)
 }
 
 fn Game.has_seen(self, seat: Seat, garment: Garment) -> Bool { @seen[Int(garment)][Int(seat)] }
@@ -298,10 +289,11 @@ pub fn Game.run_machine(edit self) -> Wash {
       == ((old self).is_in(garment, machine) and not result.load.has(garment))
   }
 
-  // The last machine ends the week. Until then, the cards, the hampers and the dials stay put.
+  // The last machine ends the week, and everyone's hamper is refilled with their own clothes. Until
+  // then, the cards, the hampers and the dials stay put.
   claim @board.step == old @board.step + 1
   claim if (old @board).turn() == :wash(:c) {
-    @cards.is_empty()
+    @cards.is_empty() and every seat: Seat { @hamper_count(seat) == 4 }
   } else {
     @cards.size == (old @cards).size
       and @is_in_hamper == old @is_in_hamper
@@ -356,7 +348,7 @@ pub fn Game.run_machine(edit self) -> Wash {
   if @board.step % steps_per_week == 0 {
     @cards.clear()
     @board.dials = [none, none, none]
-    @is_in_hamper = fill_hampers(@owners, @board.dyes, edit @rng)
+    @is_in_hamper = dealer.fill_hampers(@owners, @board.dyes, edit @rng)
   }
 
   wash

@@ -1,5 +1,5 @@
 import ./board { loads_each, weeks }
-import ./deck { Temperature }
+import ./deck { Pile, Temperature }
 import ./tracking
 
 fn Game.wardrobe(self, seat: Seat) -> List<Garment> {
