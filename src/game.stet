@@ -106,6 +106,20 @@ fn Game.known_owners(self, seat: Seat) -> [Seat?; garment_count] {
 pub fn Game.view(self, seat: Seat) -> View {
   claim result.seat == seat and result.board == @board
 
+  // What it shows is true, and it leaves out nothing that the housemate has seen.
+  claim every garment: Garment {
+    result.hamper.has(garment) == (@owners[Int(garment)] == seat and @is_in_hamper[Int(garment)])
+      and result.owners[Int(garment)]
+        == if @has_seen(seat, garment) { some(@owners[Int(garment)]) } else { none }
+  }
+
+  claim result.cards.size == @cards.size and every at, card in @cards {
+    result.cards[at].owner == @owners[Int(card.garment)]
+      and result.cards[at].machine == card.machine
+      and result.cards[at].face
+        == if card.is_seen_by[Int(seat)] { some(card.garment) } else { none }
+  }
+
   View {
     seat,
     board: @board,
@@ -162,7 +176,6 @@ fn Game.card_in_machine(self, number: Int) -> Card? {
   }
 }
 
-// The answer mustn't depend on anything that's hidden from the mover, since asking is free.
 fn Game.refusal(self, move: Move) -> Refusal? {
   :decide(seat, task) = @board.turn() else return :wrong_time
   match move {
@@ -181,9 +194,76 @@ fn Game.refusal(self, move: Move) -> Refusal? {
   }
 }
 
+// Asking is free, so a refusal tells the mover nothing that their view didn't.
+pub proof fn refusals_tell_no_secret(a: Game, b: Game, mover: Seat, move: Move) {
+  require a.board.turn() is :decide(seat, _) and seat == mover
+  require a.view(mover) == b.view(mover)
+
+  claim a.refusal(move) == b.refusal(move)
+
+  prove a.board == b.board and a.cards.size == b.cards.size
+  prove every garment: Garment { a.can_load(mover, garment) == b.can_load(mover, garment) }
+  prove every at in 0..a.cards.size {
+    a.cards[at].machine == b.cards[at].machine
+      and a.owner(a.cards[at].garment) == b.owner(b.cards[at].garment)
+      and a.cards[at].is_seen_by[Int(mover)] == b.cards[at].is_seen_by[Int(mover)]
+  }
+
+  prove every machine: Machine {
+    a.load(machine).size == a.view(mover).cards.count(card => card.machine == machine)
+  }
+
+  prove every machine: Machine {
+    b.load(machine).size == b.view(mover).cards.count(card => card.machine == machine)
+  }
+}
+
+// The rules of play, in their own numbers. It's kept apart from `refusal`, which it checks.
+spec fn Game.is_fair(self, move: Move) -> Bool {
+  :decide(seat, task) = @board.turn() else return false
+  coins = @board.coins[Int(seat)]
+  match move {
+    :add(garment, machine) => task == :load
+      and @owners[Int(garment)] == seat
+      and @is_in_hamper[Int(garment)]
+      and @cards.count(card => card.machine == machine) < 5
+    :dial(_) => task is :dial(_)
+    :done => task == :last_call
+    :inspect(number) => coins >= 1
+      and @cards.get(number - 1) is some(card)
+      and card.machine is not none
+      and not card.is_seen_by[Int(seat)]
+    :pull(number) => coins >= 2
+      and @cards.get(number - 1) is some(card)
+      and card.machine is not none
+      and @owners[Int(card.garment)] == seat
+  }
+}
+
 // Makes a move for whoever's turn it is.
 pub fn Game.play(edit self, move: Move) {
+  // Every fair move is accepted, and no other.
+  claim succeeds == (old self).is_fair(move)
   claim if fails { identical(self, old self) }
+  claim if fails reason { (old self).refusal(move) == reason }
+
+  // A paid move leaves the turn with the mover, and any other ends it.
+  claim if succeeds {
+    @board.step == old @board.step + if move is :inspect(_) | :pull(_) { 0 } else { 1 }
+  }
+
+  // A dial changes only on its own turn, to the temperature that was asked for.
+  claim every machine: Machine {
+    @board.dials[Int(machine)]
+      == if succeeds
+          and move is :dial(temperature)
+          and (old @board).turn() is :decide(_, :dial(asked))
+          and asked == machine {
+            some(temperature)
+          } else {
+            (old @board).dials[Int(machine)]
+          }
+  }
 
   // Only a wash moves dye or scores points.
   claim @board.dyes == old @board.dyes and @board.points == old @board.points
@@ -202,9 +282,21 @@ pub fn Game.play(edit self, move: Move) {
 
   // A garment goes where it's put, and no move takes it out again but pulling that very card.
   claim if succeeds and move is :add(garment, machine) { @load(machine).has(garment) }
+  claim @cards.size == (old @cards).size + Int(succeeds and move is :add(_, _))
+  claim if succeeds and move is :add(garment, machine) {
+    @cards[@cards.size - 1].garment == garment and @cards[@cards.size - 1].machine == machine
+  }
+
   claim @cards.size >= (old @cards).size and every at, card in old @cards {
     @cards[at].garment == card.garment
       and @cards[at].machine == if succeeds and move == :pull(at + 1) { none } else { card.machine }
+  }
+
+  // The hampers change only by the garment that was played or pulled.
+  claim every garment: Garment {
+    @is_in_hamper[Int(garment)] == (old @is_in_hamper)[Int(garment)]
+      or (move is :add(added, _) and added == garment)
+      or (move is :pull(number) and @cards[number - 1].garment == garment)
   }
 
   // The mover pays 1 coin to inspect and 2 to pull, and nobody pays anything else.
@@ -214,6 +306,11 @@ pub fn Game.play(edit self, move: Move) {
       @board.coins[Int(seat)]
         == (old @board).coins[Int(seat)] - if seat == mover { cost } else { 0 }
     }
+  }
+
+  // Whoever pays to inspect a card does see it.
+  claim if succeeds and move is :inspect(number) and (old @board).turn() is :decide(mover, _) {
+    @cards[number - 1].is_seen_by[Int(mover)] and @has_seen(mover, @cards[number - 1].garment)
   }
 
   // A move shows a face only to the mover, and only that of the card they played or inspected.
