@@ -38,7 +38,7 @@ pub table price(move: Move) -> Size {
 }
 
 // A week is three rounds of loading, the three dials, a round of last calls and the three washes.
-const first_dial = 4 * loads_each
+pub const first_dial = 4 * loads_each
 const first_last_call = first_dial + 3
 pub const first_wash = first_last_call + 4
 pub const steps_per_week = first_wash + 3
@@ -74,6 +74,12 @@ pub fn Board.turn(self) -> Turn {
   } else {
     :wash(Machine.all[at - first_wash])
   }
+}
+
+// Returns how many loading turns this housemate has had this week.
+pub spec fn Board.loads_made(self, seat: Seat) -> Int {
+  places = (Int(seat) - @step / steps_per_week).floor_mod(4)
+  (min(@step % steps_per_week, first_dial) + 3 - places) / 4
 }
 
 // Returns the turn that ended most recently.

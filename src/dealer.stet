@@ -59,6 +59,9 @@ pub fn fill_hampers(
   dyes: Dyes,
   edit rng: random.Rng,
 ) -> [Bool; garment_count] {
+  proved require is_fair_deal(owners)
+
+  claim never panics
   claim every seat: Seat { hamper_count(owners, result, seat) == 4 }
 
   var is_in_hamper = [false; garment_count]
@@ -73,6 +76,7 @@ pub fn fill_hampers(
 
     var wardrobe = Garment.all.filter(garment => owners[Int(garment)] == seat)
     spec dealt = wardrobe
+    proof everyone_has_six(owners, seat)
     prove dealt.all_distinct(garment => garment)
     rng.shuffle(edit wardrobe)
     wardrobe.sort_by(garment => not is_stained(dyes, garment))
@@ -119,5 +123,30 @@ pub proof fn one_flag_differs(
       each => owners[Int(each)] == seat and a[Int(each)],
       each => owners[Int(each)] == seat and b[Int(each)],
     )
+  }
+}
+
+proof fn everyone_has_six(owners: [Seat; garment_count], seat: Seat) {
+  require is_fair_deal(owners)
+
+  claim Garment.all.count(garment => owners[Int(garment)] == seat) == 6
+
+  prove every i in 0..24, j in 0..i {
+    if i / 4 == j / 4 { owners[i] != owners[j] }
+  } by {
+    prove Int(Garment.all[i]) == i and Int(Garment.all[j]) == j
+    prove Int(Garment.all[i].pile) == i / 4 and Int(Garment.all[j].pile) == j / 4
+  }
+
+  prove every p in 0..6 {
+    Int(owners[4 * p] == seat)
+        + Int(owners[4 * p + 1] == seat)
+        + Int(owners[4 * p + 2] == seat)
+        + Int(owners[4 * p + 3] == seat)
+      == 1
+  }
+
+  prove every p in 0..=6 {
+    Garment.all[..4 * p].count(garment => owners[Int(garment)] == seat) == p
   }
 }

@@ -1,6 +1,9 @@
 // The referee. It alone knows the deal and the face-down cards, and it checks every move.
 import random
-import ./board { Board, Machine, Move, Seat, first_wash, machine_capacity, price, steps_per_week }
+import ./board {
+  Board, Machine, Move, Seat, first_dial, first_wash, machine_capacity, price, steps_per_week,
+  weeks,
+}
 import ./dealer
 import ./deck { Color, Garment, garment_count }
 import ./dye { Dyes, has_no_repeats }
@@ -35,6 +38,19 @@ pub type Game {
   claim every card in @cards {
     if card.machine is some(machine) { @board.step % steps_per_week <= first_wash + Int(machine) }
   }
+  // There's a card for each loading turn, and each took at most one garment from its hamper.
+  claim @cards.size == min(@board.step % steps_per_week, first_dial)
+  claim every seat: Seat {
+    dealer.hamper_count(@owners, @is_in_hamper, seat) >= 4 - @board.loads_made(seat)
+  }
+  // A dial is set once its turn has passed, and not before.
+  claim every machine: Machine {
+    (@board.dials[Int(machine)] is not none)
+      == (@board.step % steps_per_week > first_dial + Int(machine))
+  }
+  // A game stops after its last week. No wash scores 100, so the points can't overflow.
+  claim @board.step <= weeks * steps_per_week
+  claim every points in @board.points { 0 <= points <= 100 * @board.step }
   // Nobody is ever in debt.
   claim every coins in @board.coins { coins >= 0 }
 
@@ -240,8 +256,36 @@ spec fn Game.is_fair(self, move: Move) -> Bool {
   }
 }
 
+// Whoever's turn it is has a free move that ends it, and every machine has a temperature to run at.
+pub proof fn nobody_is_stuck(game: Game) {
+  claim if game.board.turn() is :decide(_, _) {
+    any move: Move { game.is_fair(move) and move is not :inspect(_) | :pull(_) }
+  }
+
+  claim if game.board.turn() is :wash(machine) { game.board.dials[Int(machine)] is not none }
+
+  if game.board.turn() is :decide(seat, task) {
+    if task == :load {
+      prove game.hamper_count(seat) > 0
+      garment = Garment.all.first_where(each => game.can_load(seat, each)) else Garment.sock
+      prove game.can_load(seat, garment)
+      prove game.cards.count(card => card.machine == :a)
+          + game.cards.count(card => card.machine == :b)
+          + game.cards.count(card => card.machine == :c)
+        <= game.cards.size
+      prove game.is_fair(:add(garment, :a))
+        or game.is_fair(:add(garment, :b))
+        or game.is_fair(:add(garment, :c))
+    } else {
+      prove game.is_fair(:dial(:cold)) or game.is_fair(:done)
+    }
+  }
+}
+
 // Makes a move for whoever's turn it is.
 pub fn Game.play(edit self, move: Move) {
+  claim never panics
+
   // Every fair move is accepted, and no other.
   claim succeeds == (old self).is_fair(move)
   claim if fails { identical(self, old self) }
@@ -340,6 +384,7 @@ pub fn Game.play(edit self, move: Move) {
   match move {
     :add(garment, machine) => {
       @is_in_hamper[Int(garment)] = false
+      proof dealer.one_flag_differs(@owners, old @is_in_hamper, @is_in_hamper, garment)
       @cards.push(Card { garment, machine, is_seen_by: only(seat) })
     }
     :dial(temperature) => {
@@ -354,6 +399,12 @@ pub fn Game.play(edit self, move: Move) {
     :pull(number) => {
       @cards[number - 1].machine = none
       @is_in_hamper[Int(@cards[number - 1].garment)] = true
+      proof dealer.one_flag_differs(
+        @owners,
+        old @is_in_hamper,
+        @is_in_hamper,
+        @cards[number - 1].garment,
+      )
     }
   }
 
@@ -368,9 +419,30 @@ fn turn_face_up(edit seen: [[Bool; 4]; garment_count], load: [Garment]) {
   for garment in load { seen[Int(garment)] = [true; 4] }
 }
 
+fn score(edit points: [Int; 4], owners: [Seat; garment_count], wash: Wash) {
+  claim every seat: Seat {
+    points[Int(seat)]
+      == (old points)[Int(seat)] + wash.load.sum(garment => if owners[Int(garment)] == seat {
+        wash.points(garment)
+      } else {
+        0
+      })
+  }
+
+  claim every at in 0..4 { 0 <= points[at] - (old points)[at] <= 8 * wash.load.size }
+
+  for done, garment in wash.load {
+    invariant every at in 0..4 { 0 <= points[at] - (old points)[at] <= 8 * done }
+
+    points[Int(owners[Int(garment)])] += wash.points(garment)
+  }
+}
+
 // Runs the machine whose turn it is, scores its load and hands it back.
 pub fn Game.run_machine(edit self) -> Wash {
   require @board.turn() is :wash(_)
+
+  claim never panics
 
   // It washes what was put in, at the temperature that was set, and nothing is left inside.
   claim (old @board).turn() is :wash(machine)
@@ -412,11 +484,12 @@ pub fn Game.run_machine(edit self) -> Wash {
   // Each garment scores for its owner, and for nobody else.
   claim every seat: Seat {
     @board.points[Int(seat)]
-      == (old @board).points[Int(seat)] + result.load.sum(garment => if @owner(garment) == seat {
-        result.points(garment)
-      } else {
-        0
-      })
+      == (old @board).points[Int(seat)]
+        + result.load.sum(garment => if @owners[Int(garment)] == seat {
+          result.points(garment)
+        } else {
+          0
+        })
   }
 
   // Everyone sees this load's faces, and no others.
@@ -432,10 +505,7 @@ pub fn Game.run_machine(edit self) -> Wash {
   temperature = @board.dials[Int(machine)] else panic("every dial is set before the washes")
   wash = Wash(@board.dyes, @load(machine), temperature)
   @board.dyes = wash.after
-  for garment in wash.load {
-    @board.points[Int(@owners[Int(garment)])] += wash.points(garment)
-  }
-
+  score(edit @board.points, @owners, wash)
   turn_face_up(edit @seen, wash.load)
   for edit card in @cards {
     if card.machine == machine { card.machine = none }
