@@ -531,6 +531,10 @@ pub fn Game.standing(self, seat: Seat) -> Standing {
   require @board.turn() == :over
 
   claim every garment: Garment { result.wardrobe.has(garment) == (@owner(garment) == seat) }
+  claim has_no_repeats(result.wardrobe)
+  claim result.seat == seat
+    and result.washed == @board.points[Int(seat)]
+    and result.coins == @board.coins[Int(seat)]
   claim result.total()
     == @board.points[Int(seat)]
       + @board.coins[Int(seat)]
@@ -541,6 +545,7 @@ pub fn Game.standing(self, seat: Seat) -> Standing {
       })
 
   wardrobe = Garment.all.filter(garment => @owner(garment) == seat)
+  prove wardrobe.all_distinct(garment => garment)
   clean = wardrobe.sum(garment => kept_points(@board.dyes, garment))
   Standing {
     seat,

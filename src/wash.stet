@@ -6,11 +6,16 @@ import ./dye { Dyes, has_no_repeats }
 pub const stain_drops = 10
 
 pub fn total_drops(dyes: Dyes, garment: Garment) -> Int {
+  claim result == Color.all.sum(color => dyes.drops(garment, color))
+
   dyes.drops(garment, :red) + dyes.drops(garment, :blue) + dyes.drops(garment, :yellow)
 }
 
 // The dyed garments are meant to be that color, so they're never stained.
 pub fn is_stained(dyes: Dyes, garment: Garment) -> Bool {
+  claim result
+    == (total_drops(dyes, garment) >= 10 and garment is not :sock | :jeans | :scarf | :hoodie)
+
   garment.pile != :dyed and total_drops(dyes, garment) >= stain_drops
 }
 
@@ -48,6 +53,8 @@ pub fn Wash.points(self, garment: Garment) -> Int {
 
 // Returns how many fewer drops the garment came out with. It's negative if it gained some.
 pub fn Wash.lost(self, garment: Garment, color: Color) -> Int {
+  claim @after.drops(garment, color) + result == @before.drops(garment, color)
+
   @before.drops(garment, color) - @after.drops(garment, color)
 }
 
@@ -57,6 +64,8 @@ pub fn Wash.is_victim(self, garment: Garment) -> Bool {
 }
 
 pub fn Wash.most_gained(self, garment: Garment) -> Color {
+  claim every color: Color { @lost(garment, result) <= @lost(garment, color) }
+
   Color.all.min_by(color => @lost(garment, color)) else panic("there are three colors")
 }
 
@@ -69,6 +78,11 @@ pub fn Wash.culprit(self, color: Color) -> Garment? {
       and every garment in @load { @lost(garment, color) <= @lost(blamed, color) }
   }
 
+  // In a tie, it's the one that was played first.
+  claim if result is some(blamed) {
+    @load.first_where(garment => @lost(garment, color) == @lost(blamed, color)) == blamed
+  }
+
   worst = try @load.max_by(garment => @lost(garment, color))
   if @lost(worst, color) > 0 { worst } else { none }
 }
@@ -76,6 +90,17 @@ pub fn Wash.culprit(self, color: Color) -> Garment? {
 // Returns a culprit for each color that some victim gained the most of. A trace of another color
 // isn't worth an accusation.
 pub fn Wash.culprits(self) -> List<(Color, Garment)> {
+  claim every (color, blamed) in result { @culprit(color) == blamed }
+
+  // A color is blamed only if it did harm, and harm never goes unblamed.
+  claim every color: Color {
+    result.any(((listed, _)) => listed == color) == @load.any(garment => {
+      is_stained(@after, garment)
+        and total_drops(@after, garment) > total_drops(@before, garment)
+        and @most_gained(garment) == color
+    })
+  }
+
   victims = @load.filter(garment => @is_victim(garment))
   harmful = Color.all.filter(color => victims.any(victim => @most_gained(victim) == color))
 

@@ -26,6 +26,12 @@ test "each color that did harm has its culprit, and a lesser one has none" {
   expect Wash(pink, [:jeans, :towel, :tee], :hot).culprits() == [(:red, :towel)]
 }
 
+test "of two that lost as much, the one played first is blamed" {
+  pink = Wash(Dyes.new(), [:sock, :towel, :sheet], :hot).after
+  expect Wash(pink, [:towel, :sheet, :tee], :hot).culprits() == [(:red, :towel)]
+  expect Wash(pink, [:tee, :sheet, :towel], :hot).culprits() == [(:red, :sheet)]
+}
+
 test "nobody is blamed if nothing was stained" {
   expect Wash(Dyes.new(), [:sock, :raincoat], :hot).culprits() == []
   expect Wash(Dyes.new(), [:scarf, :shirt], :cold).culprits() == []
