@@ -98,3 +98,20 @@ test "in a game, everyone gets each task equally often" {
     expect turns.count(turn => turn == :decide(seat, :dial(machine))) * 4 == weeks
   }
 }
+
+test "the lead moves on one seat a week, and the last to load sets no dial" {
+  (week, order) = each(
+    (1, [Seat.you, :bea, :otis, :priya]),
+    (2, [Seat.bea, :otis, :priya, :you]),
+    (3, [Seat.otis, :priya, :you, :bea]),
+    (4, [Seat.priya, :you, :bea, :otis]),
+  )
+  loads = order.map(seat => Turn.decide(seat, :load))
+  dials = Machine.all.map(machine => Turn.decide(order[Int(machine)], :dial(machine)))
+  last_calls = order.map(seat => Turn.decide(seat, :last_call))
+  washes = Machine.all.map(machine => Turn.wash(machine))
+
+  turns = List.filled_by(weeks * steps_per_week, step => Board { step, dyes: Dyes.new() }.turn())
+  expect turns[(week - 1) * steps_per_week..week * steps_per_week]
+    == loads + loads + loads + dials + last_calls + washes
+}

@@ -21,34 +21,42 @@ fn typed(move: Move) -> Text {
   }
 }
 
-// Plays a game directly. Returns it, and the lines to type for it, with `asides` before each move.
-fn played_directly(seed: Int, asides: Str = "") -> (Game, Text) {
+// A game that was played directly, the lines to type for it, and the report of each wash.
+data Played { game: Game, input: Text, reports: List<Text> }
+
+// `asides` are typed before each move.
+fn played_directly(seed: Int, asides: Str = "") -> Played {
   var game = Game(seed), theirs = random.stream(seed, 1), yours = random.new(0), input = ""
+  var reports = List<Text>()
   while game.board.turn() != :over {
     if game.board.turn() is :decide(seat, _) {
       edit rng = if seat == :you { yours } else { theirs }
       move = housemate.choose(game.view(seat), edit rng)
       if seat == :you { input += asides + typed(move) }
       game.play(move)
-    } else {
-      _ = game.run_machine()
+    } else if game.board.turn() is :wash(machine) {
+      wash = game.run_machine()
+      reports.push(report.wash_lines(game.view(:you), machine, wash).join("\n"))
       if game.board.step % steps_per_week == 0 { input += asides + "\n" }
     }
   }
 
-  (game, input)
+  Played { game, input, reports }
 }
 
-test "a whole game that's typed in ends as it does when it's played directly" with scenarios {
+test "a whole game that's typed in goes as it does when it's played directly" with scenarios {
   set_time_limit(120s)
   seed = each(1, 2, 3)
-  (game, input) = played_directly(seed)
+  Played { game, input, reports } = played_directly(seed)
   ending = report.final_lines(Seat.all.map(seat => game.standing(seat)), game.board.dyes).join("\n")
   with_game(() => {
     outcome = run_command("--seed {seed}", input: input)
     expect outcome.exit_code == 0
     expect outcome.stdout.ends_with("{ending}\nTo play this deal again: --seed {seed}\n")
     expect outcome.stdout.count("Where the dye is") == 4
+    for week in reports.chunks(3) {
+      expect outcome.stdout.contains("\n\n{week.join("\n\n")}\n\nWhere the dye is\n")
+    }
   })
 }
 
@@ -100,7 +108,7 @@ fn Onlooker.read(edit self, line: Str) {
 test "no line names another's garment, unless you paid to see it or it's washed" with scenarios {
   set_time_limit(120s)
   seed = each(4, 5, 6, 7)
-  (game, input) = played_directly(seed, asides: "look\nnotes\n")
+  Played { game, input, .. } = played_directly(seed, asides: "look\nnotes\n")
   with_game(() => {
     output = run_command("--seed {seed}", input: input).stdout
     (during, some(_)) = output.trim_prefix(guide.welcome).cut_text("=== The final count ===")
@@ -155,6 +163,33 @@ test "you can pull a garment out and play it elsewhere" with scenarios {
   })
 }
 
+test "you can't pull another's card, pay to see your own, or overspend" with scenarios {
+  with_game(() => {
+    (_, some(after)) = output_of(
+      "towel a\npull 2\ninspect 1\ninspect 2\ninspect 3\ninspect 4\nsmock a\npull 1\npull 5\n"
+    ).cut_text("(#4).\n") else panic("the first round wasn't played")
+    expect after.contains("(6 coins)\nYou can only pull out your own.\n")
+    expect after.contains("(6 coins)\nYou already know what that is.\n")
+    expect after.contains("(1 coin)\nYou can't afford that.\n")
+  })
+}
+
+test "between weeks, a move is refused and only Enter goes on" with scenarios {
+  with_game(() => {
+    week = "towel a\nsmock b\nmittens c\nhot\n\n"
+    refused = "> Enter to go on.\nIt isn't the time for that.\n"
+    expect output_of("{week}dress a\ninspect 1\n\n")
+      .contains("{refused}{refused}> Enter to go on.\n\n=== Week 2 of 4 ===\n")
+  })
+}
+
+test "the seed, which would give the deal away, is printed only as you leave" with scenarios {
+  with_game(() => {
+    output = run_command("--seed 987654", input: "rules\nhelp\nlook\nnotes\n").stdout
+    expect output.count("987654") == 1 and output.ends_with("--seed 987654\n")
+  })
+}
+
 test "quitting, or the end of the input, leaves politely" with scenarios {
   with_game(() => {
     goodbye = "(6 coins)\nYou leave your washing to its fate.\nTo play this deal again: --seed 7\n"
@@ -170,6 +205,16 @@ test "there's color on a terminal, and none in a pipe" with scenarios {
     process.type_text("notes\nquit\n")
     expect process.wait_for_exit(1m) == 0
     expect process.terminal_output().contains("\u{1b}[38;5;196mred sock\u{1b}[0m")
+  })
+}
+
+test "NO_COLOR turns the color off" with scenarios {
+  with_game(() => {
+    process = start_command("NO_COLOR=1 --seed 7", has_terminal: true)
+    process.type_text("notes\nquit\n")
+    expect process.wait_for_exit(1m) == 0
+    expect process.terminal_output().contains("red sock")
+    expect not process.terminal_output().contains("\u{1b}")
   })
 }
 

@@ -1,3 +1,5 @@
+import ./board { steps_per_week }
+
 // A view in which Otis owns the dyed garments, Bea the linen and you the rest.
 fn after_washing(wash: Wash) -> View {
   var owners: [Seat?; 24] = [none; 24]
@@ -34,6 +36,32 @@ test "a stain that's passed on is blamed on the garment that carried it" {
       your white tee           bubblegum pink      0 -> 150 drops      STAINED
       The culprit: Bea's hotel towel, which passed on 382 drops of red.
     """
+}
+
+test "each color that did harm names its own culprit" {
+  pink = Wash(Dyes.new(), [:sock, :towel], :cold).after
+  faded = Wash(pink, [:sock], :hot).after
+
+  // The tee gains 32 drops of red and 24 of blue, and the towel loses 27 and gains 36.
+  expect printed(Wash(faded, [:towel, :sock, :jeans, :tee], :warm)).lines().last_items(2) == [
+    "  The culprit: Otis's red sock, which bled 60 drops of red.",
+    "  The culprit: Otis's blue jeans, which bled 100 drops of blue.",
+  ]
+}
+
+test "a complaint blames the culprit, and nobody else" {
+  wash = Wash(Dyes.new(), [:shirt, :towel, :sock], :warm)
+  var view = after_washing(wash)
+  view.board.step = steps_per_week
+  expect complaint(view, wash) == "Bea: \"I left a NOTE about the sock.\""
+
+  view.owners[Int(Garment.sock)] = :bea
+  expect complaint(view, wash) == "Bea: \"I meant to do that.\""
+}
+
+test "the score line has each housemate's own points and coins" {
+  expect score_line(Board { dyes: Dyes.new(), points: [9, 16, 0, 12], coins: [5, 3, 6, 0] })
+    == "Points (and coins): You 9 (5), Bea 16 (3), Otis 0 (6), Priya 12 (0)"
 }
 
 test "a harmless wash has no culprit" {

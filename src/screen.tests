@@ -43,6 +43,32 @@ test "the table shows the faces that you know, and odds on the rest" {
     == "> Add a garment, as in \"towel a\". Or inspect N, pull N, help. (5 coins)"
 }
 
+test "once the loading is over, the table shows the dials as they were set, and no hamper" {
+  var view = example_view()
+  view.board.step = 14
+  view.board.dials = [:hot, :cold, none]
+  expect table_lines(view).filter(line => not line.starts_with(" ")) == [
+    "Machine A, 2 of 5, set to hot",
+    "Machine B, 0 of 5, set to cold",
+    "Machine C, 2 of 5, Otis's dial",
+  ]
+  expect prompt(view, :dial(:c)).starts_with("> Set machine C: cold, warm or hot. ")
+}
+
+test "the warnings are of the three worst garments that have 30 drops or more" {
+  var view = example_view()
+  view.board.dyes.wash([:scarf, :sheet], :warm)
+  expect [Garment.scarf, :sheet].map(garment => total_drops(view.board.dyes, garment)) == [60, 30]
+  expect warnings(view, :c) == ["red sock 17%", "yellow scarf 17%", "fitted sheet 11%"]
+
+  var paler = copy view
+  paler.board.dyes.wash([:sheet], :cold)
+  expect warnings(paler, :c) == ["red sock 17%", "yellow scarf 17%"]
+
+  view.board.dyes.wash([:sock, :blouse], :cold)
+  expect warnings(view, :c) == ["red sock 17%", "silk blouse 11%", "yellow scarf 17%"]
+}
+
 test "the notes say who could still hold each garment" {
   expect note_lines(example_view()).last_items(4) == [
     "  red sock          Otis or Priya          bleeds, 1500 drops",

@@ -35,6 +35,12 @@ test "inspecting one card changes the odds on its owner's others" {
   expect Machine.all.map(machine => chance(guilty, machine, :sock)) == [1.0, 0.0, 0.0]
 }
 
+test "a garment that was seen and then pulled could have been played again" {
+  pulled = CardView { owner: :otis, machine: none, face: :sock }
+  view = view_of([(:sock, :otis)], [pulled, face_down(:otis, :b)])
+  expect Machine.all.map(machine => chance(view, machine, :sock)) == [0.0, 1.0 / 6.0, 0.0]
+}
+
 test "guesses turn up as often as the odds say" {
   view = view_of(
     [(:hoodie, :you), (:jeans, :bea), (:towel, :otis)],
