@@ -73,6 +73,28 @@ fn careless_move(view: View, edit rng: random.Rng) -> Move {
   :add(view.hamper[0], roomy[rng.below(roomy.size)])
 }
 
+test "housemates make only legal moves, whatever the others pull, inspect and replay" (
+  seed: Int,
+  seat: Seat,
+) {
+  set_time_limit(120s)
+  var game = Game(seed), rng = random.new(seed)
+  while game.board.turn() != :over {
+    match game.board.turn() {
+      :decide(mover, _) if mover == seat => game.play(choose(game.view(seat), edit rng))
+      :decide(mover, _) => {
+        number = rng.between(1, 12)
+        game.play(if rng.chance(0.7) { :pull(number) } else { :inspect(number) }) catch _ {
+          game.play(careless_move(game.view(mover), edit rng))
+        }
+      }
+      :wash(_) | :over => _ = game.run_machine()
+    }
+  }
+
+  expect game.board.step == weeks * steps_per_week
+}
+
 test "housemates beat a careless player" {
   set_time_limit(120s)
   var careless = 0, housemates = 0
