@@ -529,6 +529,7 @@ pub fn Standing.total(self) -> Int { @washed + @clean + @coins }
 // This turns up the housemate's cards, so it's only for a game that's over.
 pub fn Game.standing(self, seat: Seat) -> Standing {
   require @board.turn() == :over
+  proved require @board.turn() == :over
 
   claim every garment: Garment { result.wardrobe.has(garment) == (@owner(garment) == seat) }
   claim has_no_repeats(result.wardrobe)
