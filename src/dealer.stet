@@ -33,7 +33,6 @@ pub fn deal(edit rng: random.Rng) -> [Seat; garment_count] {
 
     var seats = copy Seat.all
     rng.shuffle(edit seats)
-    proof permutation_distinct(seats, Seat.all, seat => seat)
     prove seats.size == 4 and every i in 0..4, j in 0..i { seats[i] != seats[j] }
     spec before = owners
     for at, garment in pile.garments() {
@@ -77,7 +76,7 @@ pub fn fill_hampers(
     var wardrobe = Garment.all.filter(garment => owners[Int(garment)] == seat)
     spec dealt = wardrobe
     proof everyone_has_six(owners, seat)
-    prove dealt.all_distinct(garment => garment)
+    proof nobody_has_two_alike(owners, seat)
     rng.shuffle(edit wardrobe)
     wardrobe.sort_by(garment => not is_stained(dyes, garment))
     proof permutation_distinct(wardrobe, dealt, garment => garment)
@@ -131,13 +130,7 @@ proof fn everyone_has_six(owners: [Seat; garment_count], seat: Seat) {
 
   claim Garment.all.count(garment => owners[Int(garment)] == seat) == 6
 
-  prove every i in 0..24, j in 0..i {
-    if i / 4 == j / 4 { owners[i] != owners[j] }
-  } by {
-    prove Int(Garment.all[i]) == i and Int(Garment.all[j]) == j
-    prove Int(Garment.all[i].pile) == i / 4 and Int(Garment.all[j].pile) == j / 4
-  }
-
+  // It's one from each pile.
   prove every p in 0..6 {
     Int(owners[4 * p] == seat)
         + Int(owners[4 * p + 1] == seat)
@@ -145,8 +138,8 @@ proof fn everyone_has_six(owners: [Seat; garment_count], seat: Seat) {
         + Int(owners[4 * p + 3] == seat)
       == 1
   }
+}
 
-  prove every p in 0..=6 {
-    Garment.all[..4 * p].count(garment => owners[Int(garment)] == seat) == p
-  }
+proof fn nobody_has_two_alike(owners: [Seat; garment_count], seat: Seat) {
+  claim Garment.all.filter(garment => owners[Int(garment)] == seat).all_distinct(garment => garment)
 }

@@ -67,6 +67,14 @@ fn Dye.wash(edit self, load: [Garment], temperature: Temperature) {
   }
 
   share = water / (drain_shares + load.sum(garment => garment.pile.soak))
+
+  // The share is the one that the rule names.
+  prove if has_no_repeats(load) {
+    share
+      == load.sum(each => (old self).runs_from(each, temperature))
+        / (3 + load.sum(each => each.pile.soak))
+  }
+
   for at, garment in load {
     // Enough is always left for the garments to come, so the drain never gets less than nothing.
     invariant water >= share * load[at..].sum(later => later.pile.soak)
@@ -86,6 +94,13 @@ fn Dye.wash(edit self, load: [Garment], temperature: Temperature) {
 
   // This is the drain's shares, and the drops that didn't divide evenly.
   @rinsed += water
+
+  // The loops have covered the load, and the garments outside it are as they were.
+  prove if has_no_repeats(load) {
+    every each in load {
+      @held[Int(each)] == (old self).held_after(load, temperature, each)
+    }
+  }
 }
 
 // Where all the dye in the house is.
