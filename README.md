@@ -31,33 +31,51 @@ Each wash prints the colors and the culprit:
 A terminal shows the shades in color, unless `NO_COLOR` is set.
 
 ## What's proved
-- For each color, the drops in clothes and the drops rinsed away always add up to what the game
-  began with, and no amount is negative. A wash changes the dye only of the garments in it.
-- No garment changes hands, or is in two places at once. Only its owner can play it or pull it, and
-  a wash leaves nothing in its machine.
-- A housemate's view of the game is the same whatever is in the others' hampers, whatever the cards
-  they haven't seen are, and whoever owns the garments they haven't seen. They see another's card
-  only by inspecting it, or when it's washed.
-- A washed garment scores, for its owner, exactly if it comes out unstained. The final total is those
-  points, the coins that are left and the points of the unstained garments that they own.
-- The garment that's picked as a color's culprit lost some of that color, and nothing in the load
-  lost more.
-- Inspecting costs the mover 1 coin and pulling 2, nobody goes into debt, and a refused move changes
-  nothing.
+The numbers are those of the rules in NOTES.md. The proofs take the tables in src/deck.stet and the
+order of the turns as given, and stop short of the printed words unless they say otherwise.
+
+1. **Dye.** For each color, the drops in clothes and the drops rinsed away always add up to what the
+   game began with, and no amount is negative. Only running a machine moves dye. Each garment in it
+   loses the dial's percentage and soaks up its shares of the water, and no other garment changes.
+2. **Garments.** Everyone owns one from each pile. None changes hands or is in two places at once,
+   and only its owner can play it or pull it. It stays in its machine until it's pulled or that
+   machine runs, and every machine is empty when a week ends. Each week's hamper then holds four of
+   your own.
+3. **Secrets.** A housemate's view is true, and is the same whatever is in the others' hampers,
+   whatever the cards they haven't seen are, and whoever owns the garments they haven't seen. They
+   see another's card only by inspecting it, or when it's washed. Whether a move is refused, and why,
+   depends only on the mover's view. A computer housemate chooses from its own view. When it has
+   moved, all that's printed is an announcement made from your view, whose words are the same
+   whichever garment was played. Whole wardrobes are turned up only when the game is over.
+4. **Scores.** A washed garment scores, for its owner, exactly if it comes out unstained. The final
+   total is those points, the coins that are left and the points of each unstained garment they own.
+5. **Blame.** A color has a culprit exactly if some garment came out stained, with more dye than
+   before, and gained the most of that color. The culprit lost some of it, nothing in the load lost
+   more, and a tie goes to the one played first.
+6. **Moves.** Every fair move is accepted, and no other. Inspecting costs the mover 1 coin and shows
+   them the card, pulling costs 2, nobody goes into debt, and a refused move changes nothing.
+7. **No dead ends.** Whoever's turn it is has a free move that ends it, and every dial is set before
+   its machine runs. The referee never panics on a move or a wash.
+
+The compiler also checks that only main calls the referee, reads or prints (package.stet), and that
+another's view is made only to choose their move, by a function that can't print (src/main.stet).
 
 ## What's only tested or checked as it runs
-The computer housemates and the screen get nothing of a game but a view, the public results and the
-move being announced. That a housemate's view is their own is checked on every move.
+That a color which did harm was also lost by some garment is checked as each wash is reported.
 
-The rest is tested: how much dye each garment soaks up, the deal and the hampers, that fair moves are
-accepted and every game ends, that a refusal gives nothing away, the tracking and its odds, the
-housemates' choices, which colors get a culprit, and reading and printing. Tests also play whole
-games through the built program.
+The rest is tested:
+- The tables' numbers, the order of the turns, that any seat may get the sock, and that stained
+  clothes fill a hamper first.
+- The tracking and its odds, and the housemates' choices. That they pick a legal move is tested, and
+  checked on every move.
+- Reading commands, and the printed lines: that they show the table, each wash, its culprits, the
+  scores and the winner correctly. Tests also read whole games for a garment that you shouldn't
+  know of, and play whole games through the built program.
 
 ## The code
 | In src/ | |
 |-|-|
 | deck, dye, wash | the cards, how dye moves, and what a wash scores |
-| board, game, view | what's public, the referee, and what one housemate can see |
+| board, dealer, game, view | what's public, the deal, the referee, and what one housemate can see |
 | tracking, housemate | who could hold what, and how the computer chooses |
 | command, guide, screen, report, shade, main | reading and printing |
