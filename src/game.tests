@@ -126,7 +126,14 @@ test "trading two garments that I've never seen changes nothing that I see or ma
   var game = Game(seed), rng = random.new(seed)
   while game.board.turn() != :over {
     unseen = Garment.all.filter(garment => not game.has_seen(seat, garment))
-    if rng.sample(unseen, 2) is [first, second] {
+    first = rng.choice(unseen) else Garment.sock
+
+    // Any other trade would leave someone with two from one pile, which is never dealt.
+    partners = unseen.filter(garment => {
+      garment != first and (garment.pile == first.pile or game.owner(garment) == game.owner(first))
+    })
+
+    if rng.choice(partners) is some(second) {
       var other = copy game
       other.owners.swap(Int(first), Int(second))
       other.is_in_hamper.swap(Int(first), Int(second))
