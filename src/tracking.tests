@@ -67,3 +67,10 @@ test "guesses turn up as often as the odds say" {
     }
   }
 }
+
+test "the sock can't be played from a hamper that's full of stained clothes" {
+  load: List<Garment> = [:sock, :shirt, :towel, :tee, :boxers]
+  var view = view_of(load.map(garment => (garment, Seat.otis)), [face_down(:otis, :a)])
+  view.board.dyes.wash(load, :cold)
+  expect load.map(garment => chance(view, :a, garment)) == [0.0, 0.25, 0.25, 0.25, 0.25]
+}
