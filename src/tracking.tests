@@ -1,6 +1,9 @@
-import ./board { Board }
+import ./board { Board, Move, steps_per_week }
+import ./deck { Temperature }
 import ./dye { Dyes }
+import ./game { Game }
 import ./view { CardView }
+import ./wash
 
 // Your view, if you've seen only who owns these garments.
 fn view_of(known: [(Garment, Seat)], cards: [CardView]) -> View {
@@ -73,4 +76,103 @@ test "the sock can't be played from a hamper that's full of stained clothes" {
   var view = view_of(load.map(garment => (garment, Seat.otis)), [face_down(:otis, :a)])
   view.board.dyes.wash(load, :cold)
   expect load.map(garment => chance(view, :a, garment)) == [0.0, 0.25, 0.25, 0.25, 0.25]
+}
+
+// A slow model of the tracking, from the rules of play. It follows a housemate's week move by move,
+// with a story for each way that it could have gone if they load at random. All are equally likely.
+data Story { hamper: List<Pile>, cards: Map<Int, Pile> = Map() }
+
+// A week starts with any four of the six garments, as long as the stained ones are among them.
+fn first_stories(view: View, seat: Seat) -> List<Story> {
+  stained = Garment.all.filter(garment => {
+    view.owners[Int(garment)] == seat and wash.is_stained(view.board.dyes, garment)
+  })
+
+  List
+    .filled_by(64, bits => Pile.all.filter(pile => ((bits >> Int(pile)) & 1) == 1))
+    .filter(hamper => hamper.size == 4 and stained.all(garment => hamper.has(garment.pile)))
+    .map(hamper => Story { hamper })
+}
+
+// Returns the ways that the story could go on, given what this view shows after its owner's move.
+fn Story.after(self, move: Move, view: View) -> List<Story> {
+  if move is not :add(_, _) { return [self] }
+
+  @hamper.map(pile => {
+    var next = Story { ..self, hamper: @hamper.filter(other => other != pile) }
+    next.cards[view.cards.size] = pile
+    next
+  })
+}
+
+fn Story.fits(self, faces: Map<Int, Garment>) -> Bool {
+  @cards.all((number, pile) => faces.get(number) is not some(face) or face.pile == pile)
+}
+
+fn model_chance(view: View, stories: [List<Story>], machine: Machine, garment: Garment) -> F64 {
+  holders = garment.pile.garments().map(other => view.owners[Int(other)])
+  var total = 0.0
+  for at, card in view.cards {
+    if card.machine != machine { continue }
+
+    theirs = stories[Int(card.owner)]
+    share = F64(theirs.count(story => story.cards.get(at + 1) == garment.pile)) / F64(theirs.size)
+    if view.owners[Int(garment)] == card.owner {
+      total += share
+    } else if view.owners[Int(garment)] is none and not holders.has(card.owner) {
+      total += share / F64(holders.count(holder => holder is none))
+    }
+  }
+
+  total
+}
+
+// This may be against the rules, and then the referee refuses it.
+fn any_move(view: View, edit rng: random.Rng) -> Move {
+  if rng.chance(0.2) { return :inspect(rng.between(1, 12)) }
+
+  match view.board.turn() {
+    :decide(_, :load) => :add(view.hamper[rng.below(view.hamper.size)], Machine.all[rng.below(3)])
+    :decide(_, :dial(_)) => :dial(Temperature.all[rng.below(3)])
+    else => :done
+  }
+}
+
+test "the odds and the guesses are those of loading at random, given all that was seen" (
+  seed: Int,
+  viewer: Seat,
+) {
+  set_time_limit(120s)
+  var game = Game(seed), rng = random.new(seed), stories = List<List<Story>>()
+  while game.board.turn() != :over {
+    :decide(mover, _) = game.board.turn() else {
+      _ = game.run_machine()
+      continue
+    }
+
+    if game.board.step % steps_per_week == 0 {
+      stories = Seat.all.map(seat => first_stories(game.view(viewer), seat))
+    }
+
+    move = any_move(game.view(mover), edit rng)
+    game.play(move) catch _ { continue }
+
+    view = game.view(viewer)
+    stories[Int(mover)] = stories[Int(mover)].flat_map(story => story.after(move, view))
+    var faces = Map<Int, Garment>()
+    for at, card in view.cards {
+      if card.face is some(face) { faces[at + 1] = face }
+    }
+
+    for edit theirs in stories { theirs.retain(story => story.fits(faces)) }
+
+    machine = Machine.all[rng.below(3)]
+    for garment in Garment.all {
+      odds = model_chance(view, stories, machine, garment)
+      expect (chance(view, machine, garment) - odds).abs() < 1e-9
+    }
+
+    guessed = guess(view, edit rng).faces
+    expect stories.all(theirs => theirs.any(story => story.fits(guessed)))
+  }
 }
