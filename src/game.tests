@@ -1,6 +1,6 @@
 import ./board { loads_each, weeks }
 import ./deck { Pile, Temperature }
-import ./tracking
+import ./tracking { Tracker }
 
 fn Game.wardrobe(self, seat: Seat) -> List<Garment> {
   Garment.all.filter(garment => @owner(garment) == seat)
@@ -185,12 +185,13 @@ test "tracking never rules out the truth, and its odds add up to each load's siz
     view = game.view(seat)
     expect Garment.all.all(garment => tracking.suspects(view, garment).has(game.owner(garment)))
 
+    tracker = Tracker(view)
     machine = Machine.all[rng.below(3)]
     load = game.load(machine)
-    odds = Garment.all.map(garment => tracking.chance(view, machine, garment))
+    odds = Garment.all.map(garment => tracker.chance(machine, garment))
     expect load.all(garment => odds[Int(garment)] > 0.0)
     expect (odds.sum() - F64(load.size)).abs() < 1e-9
-    expect Set.of(tracking.guess(view, edit rng).loads[Int(machine)]).size == load.size
+    expect Set.of(tracker.guess(edit rng).loads[Int(machine)]).size == load.size
     _ = game.advance(edit rng)
   }
 }

@@ -5,7 +5,7 @@ import ./board {
   Machine, Move, Seat, inspect_price, loads_each, machine_capacity, pull_price, weeks,
 }
 import ./deck { Garment, Temperature }
-import ./tracking { Guess }
+import ./tracking { Guess, Tracker }
 import ./view { View }
 import ./wash { Wash, kept_points, stain_drops, total_drops }
 
@@ -41,7 +41,8 @@ pub fn choose(view: View, edit rng: random.Rng) -> Move {
   require view.board.turn() is :decide(mover, _) and mover == view.seat
 
   :decide(_, task) = view.board.turn() else panic("it's a housemate's turn")
-  var guesses = List.filled_by(guess_count, _ => tracking.guess(view, edit rng))
+  tracker = Tracker(view)
+  var guesses = List.filled_by(guess_count, _ => tracker.guess(edit rng))
   match task {
     :load => {
       for edit guess in guesses { add_rivals_to_come(view, edit guess, edit rng) }
@@ -72,9 +73,8 @@ fn add_rivals_to_come(view: View, edit guess: Guess, edit rng: random.Rng) {
   for seat in Seat.all {
     if seat == view.seat { continue }
 
-    unplayed = Garment.all.filter(garment => {
-      guess.owners[Int(garment)] == seat and not guess.loads.any(load => load.has(garment))
-    })
+    unplayed =
+      guess.hampers[Int(seat)].filter(garment => { not guess.loads.any(load => load.has(garment)) })
 
     for garment in rng.sample(unplayed, loads_each - view.cards.count(card => card.owner == seat)) {
       roomy = Machine.all.filter(machine => guess.loads[Int(machine)].size < machine_capacity - 1)

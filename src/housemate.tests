@@ -50,6 +50,17 @@ test "Bea washes hot when it's safe, and cold beside the scarf" {
   expect choice(view) == :dial(:cold)
 }
 
+test "Bea doesn't expect the sock from a hamper that's full of stained clothes" (seed: Int) {
+  stained: List<Garment> = [:blouse, :towel, :tee, :boxers]
+  var view = beas_view(2, (stained + [:sock]).map(garment => (garment, Seat.otis)), none)
+  view.board.dyes.wash(stained + [:sock], :cold)
+
+  var rng = random.new(seed), guess = Tracker(view).guess(edit rng)
+  add_rivals_to_come(view, edit guess, edit rng)
+  his = guess.loads.flat_map(load => load.filter(garment => guess.owners[Int(garment)] == :otis))
+  expect his.size == 3 and his.all(garment => stained.has(garment))
+}
+
 test "housemates make only legal moves, to the end of a game" {
   seed = each(0..8)
   var game = Game(seed), rng = random.new(seed)

@@ -123,7 +123,7 @@ test "the others' cards are announced face down" with scenarios {
     expect output_of("towel a\n").contains("""
       You put your hotel towel in machine A (#1).
       Bea puts something in machine B (#2).
-      Otis puts something in machine B (#3).
+      Otis puts something in machine C (#3).
       Priya puts something in machine C (#4).
       """)
   })

@@ -2,7 +2,7 @@
 import ./board { Machine, Move, Seat, Task, inspect_price, machine_capacity, pull_price }
 import ./deck { Garment }
 import ./shade { drops_text, look }
-import ./tracking
+import ./tracking { Tracker }
 import ./view { View }
 import ./wash { stain_drops, total_drops }
 
@@ -23,10 +23,11 @@ fn card_text(view: View, number: Int) -> Text {
 
 // Returns the odds on the three garments that are the greatest unseen danger in a machine.
 fn warnings(view: View, machine: Machine) -> List<Text> {
+  tracker = Tracker(view)
   var dangers = List<(Garment, F64)>()
   for garment in Garment.all {
     is_in_sight = view.cards.any(card => card.machine == machine and card.face == garment)
-    chance = tracking.chance(view, machine, garment)
+    chance = tracker.chance(machine, garment)
     if not is_in_sight and chance > 0.0 and total_drops(view.board.dyes, garment) >= warning_drops {
       dangers.push((garment, chance))
     }

@@ -1,9 +1,10 @@
 // Works out from one view who could still hold what, and what each machine may have in it. It
-// doesn't guess at motives: an unseen card is taken to be any of its owner's garments, at random.
+// doesn't guess at motives: an unseen card is taken to be drawn from its owner's hamper at random.
 import random
-import ./board { Machine, Seat }
+import ./board { Machine, Seat, hamper_size }
 import ./deck { Garment, Pile, garment_count }
-import ./view { View }
+import ./view { CardView, View }
+import ./wash { is_stained }
 
 // Everyone holds one garment from each pile, so being seen with one rules out the other three.
 pub fn suspects(view: View, garment: Garment) -> List<Seat> {
@@ -12,68 +13,101 @@ pub fn suspects(view: View, garment: Garment) -> List<Seat> {
   Seat.all.filter(seat => not garment.pile.garments().any(other => view.owners[Int(other)] == seat))
 }
 
-// Returns the piles that this housemate's unseen cards could be from.
-fn open_piles(view: View, seat: Seat) -> List<Pile> {
-  Pile.all.filter(pile => {
-    not view.cards.any(
-      card => card.machine is not none and card.owner == seat and card.face?.pile == pile
-    )
-  })
+// One way that a housemate's week could have gone: the hamper that they began with, and each card
+// that they played, by its position in the view. A pile stands for their garment from that pile.
+data Week { hamper: List<Pile>, played: List<(Int, Pile)> = [] }
+
+// Returns the hampers that this housemate could have been given. Stained garments go in first, and
+// everyone knows whose those are, since they've been washed.
+fn possible_hampers(view: View, seat: Seat) -> List<List<Pile>> {
+  stained = Garment.all
+    .filter(garment => view.owners[Int(garment)] == seat and is_stained(view.board.dyes, garment))
+    .map(garment => garment.pile)
+
+  var hampers: List<List<Pile>> = [stained]
+  for pile in Pile.all.filter(pile => not stained.has(pile)) {
+    hampers += hampers.map(hamper => hamper + [pile])
+  }
+
+  hampers.filter(hamper => hamper.size == hamper_size)
+}
+
+// Returns whether the next card could be the garment from this pile.
+fn Week.allows(self, view: View, card: CardView, pile: Pile) -> Bool {
+  (card.face is not some(face) or face.pile == pile)
+    and @played.all(((at, other)) => other != pile or view.cards[at].machine is none)
+}
+
+// Returns every week that fits the view. If the housemate loads at random, all are equally likely.
+fn possible_weeks(view: View, seat: Seat) -> List<Week> {
+  var weeks = possible_hampers(view, seat).map(hamper => Week { hamper })
+  for at, card in view.cards {
+    if card.owner != seat { continue }
+
+    weeks = weeks.flat_map(week => {
+      piles = week.hamper.filter(pile => week.allows(view, card, pile))
+      piles.map(pile => Week { ..week, played: week.played + [(at, pile)] })
+    })
+  }
+
+  weeks
+}
+
+// All that can be told from one view.
+pub type Tracker { view: read View, weeks_by_seat: List<List<Week>> }
+
+pub fn Tracker.new(view: View) -> Tracker {
+  Tracker { view, weeks_by_seat: Seat.all.map(seat => possible_weeks(view, seat)) }
 }
 
 // Returns the chance, from 0 to 1, that the garment is in the machine.
-pub fn chance(view: View, machine: Machine, garment: Garment) -> F64 {
-  owners = suspects(view, garment)
-  var total = 0.0
-  for card in view.cards {
-    if card.machine != machine { continue }
+pub fn Tracker.chance(self, machine: Machine, garment: Garment) -> F64 {
+  owners = suspects(@view, garment)
+  owners.sum(owner => {
+    weeks = @weeks_by_seat[Int(owner)]
+    hiding = weeks.count(week => {
+      week.played.any(((at, pile)) => pile == garment.pile and @view.cards[at].machine == machine)
+    })
 
-    piles = open_piles(view, card.owner)
-    if card.face == garment {
-      total += 1.0
-    } else if card.face is none and owners.has(card.owner) and piles.has(garment.pile) {
-      total += 1.0 / F64(owners.size * piles.size)
-    }
-  }
-
-  total
+    F64(hiding) / F64(weeks.size * owners.size)
+  })
 }
 
-// One way that the deal and the loads could be.
+// One way that the deal, the hampers and the loads could be.
 pub data Guess {
   owners: [Seat; garment_count],
+  hampers: [List<Garment>; 4],  // as the week began
   loads: [List<Garment>; 3],
   faces: Map<Int, Garment>,  // by card number, for the cards that are in a machine
 }
 
 // Draws a guess that fits the view. All that fit are equally likely.
-pub fn guess(view: View, edit rng: random.Rng) -> Guess {
+pub fn Tracker.guess(self, edit rng: random.Rng) -> Guess {
   var owners = [Seat.you; garment_count]
   for pile in Pile.all {
     garments = pile.garments()
     var free =
-      Seat.all.filter(seat => not garments.any(garment => view.owners[Int(garment)] == seat))
+      Seat.all.filter(seat => not garments.any(garment => @view.owners[Int(garment)] == seat))
     rng.shuffle(edit free)
     for garment in garments {
       owners[Int(garment)] =
-        view.owners[Int(garment)] else free.pop() else panic("a pile has a garment for each seat")
+        @view.owners[Int(garment)] else free.pop() else panic("a pile has a garment for each seat")
     }
   }
 
-  var loads: [List<Garment>; 3] = [[], [], []], faces = Map<Int, Garment>()
+  var guess = Guess { owners, hampers: [[], [], [], []], loads: [[], [], []], faces: Map() }
   for seat in Seat.all {
-    piles = open_piles(view, seat)
-    var unplaced =
-      Garment.all.filter(garment => owners[Int(garment)] == seat and piles.has(garment.pile))
-    rng.shuffle(edit unplaced)
-    for at, card in view.cards {
-      if card.owner == seat and card.machine is some(machine) {
-        face = card.face else unplaced.pop() else panic("nobody plays more cards than they own")
-        loads[Int(machine)].push(face)
-        faces[at + 1] = face
+    // This is in the order of the piles.
+    wardrobe = Garment.all.filter(garment => owners[Int(garment)] == seat)
+    week = rng.choice(@weeks_by_seat[Int(seat)]) else panic("what really happened fits the view")
+    guess.hampers[Int(seat)] = week.hamper.map(pile => wardrobe[Int(pile)])
+    for (at, pile) in week.played {
+      if @view.cards[at].machine is some(machine) {
+        guess.loads[Int(machine)].push(wardrobe[Int(pile)])
+        guess.faces[at + 1] = wardrobe[Int(pile)]
       }
     }
   }
 
-  Guess { owners, loads, faces }
+  guess
 }

@@ -25,23 +25,24 @@ test "the sock's owner is found by elimination" {
 test "only a suspect's cards could be the sock" {
   cards = [face_down(:bea, :a), face_down(:otis, :b), face_down(:otis, :c), face_down(:priya, :c)]
   view = view_of([(:hoodie, :you), (:jeans, :bea)], cards)
-  expect Machine.all.map(machine => chance(view, machine, :sock)) == [0.0, 1.0 / 12.0, 1.0 / 6.0]
+  expect Machine.all.map(machine => Tracker(view).chance(machine, :sock))
+    == [0.0, 1.0 / 12.0, 1.0 / 6.0]
 }
 
 test "inspecting one card changes the odds on its owner's others" {
   known: List<(Garment, Seat)> = [(:sock, :otis), (:towel, :otis)]
   innocent =
     view_of(known, [CardView { ..face_down(:otis, :a), face: :towel }, face_down(:otis, :b)])
-  expect Machine.all.map(machine => chance(innocent, machine, :sock)) == [0.0, 0.2, 0.0]
+  expect Machine.all.map(machine => Tracker(innocent).chance(machine, :sock)) == [0.0, 0.2, 0.0]
 
   guilty = view_of(known, [CardView { ..face_down(:otis, :a), face: :sock }, face_down(:otis, :b)])
-  expect Machine.all.map(machine => chance(guilty, machine, :sock)) == [1.0, 0.0, 0.0]
+  expect Machine.all.map(machine => Tracker(guilty).chance(machine, :sock)) == [1.0, 0.0, 0.0]
 }
 
 test "a garment that was seen and then pulled could have been played again" {
   pulled = CardView { owner: :otis, machine: none, face: :sock }
   view = view_of([(:sock, :otis)], [pulled, face_down(:otis, :b)])
-  expect Machine.all.map(machine => chance(view, machine, :sock)) == [0.0, 1.0 / 6.0, 0.0]
+  expect Machine.all.map(machine => Tracker(view).chance(machine, :sock)) == [0.0, 0.25, 0.0]
 }
 
 test "guesses turn up as often as the odds say" {
@@ -56,12 +57,13 @@ test "guesses turn up as often as the odds say" {
       CardView { owner: :bea, machine: none, face: :jeans },
     ],
   )
+  tracker = Tracker(view)
   var rng = random.new(1)
-  guesses = List.filled_by(4000, _ => guess(view, edit rng))
+  guesses = List.filled_by(4000, _ => tracker.guess(edit rng))
   for machine in Machine.all {
     for garment in Garment.all {
       share = F64(guesses.count(one => one.loads[Int(machine)].has(garment))) / 4000.0
-      odds = chance(view, machine, garment)
+      odds = tracker.chance(machine, garment)
       if odds == 0.0 or odds == 1.0 {
         expect share == odds
       } else {
@@ -75,7 +77,7 @@ test "the sock can't be played from a hamper that's full of stained clothes" {
   load: List<Garment> = [:sock, :shirt, :towel, :tee, :boxers]
   var view = view_of(load.map(garment => (garment, Seat.otis)), [face_down(:otis, :a)])
   view.board.dyes.wash(load, :cold)
-  expect load.map(garment => chance(view, :a, garment)) == [0.0, 0.25, 0.25, 0.25, 0.25]
+  expect load.map(garment => Tracker(view).chance(:a, garment)) == [0.0, 0.25, 0.25, 0.25, 0.25]
 }
 
 // A slow model of the tracking, from the rules of play. It follows a housemate's week move by move,
@@ -166,13 +168,14 @@ test "the odds and the guesses are those of loading at random, given all that wa
 
     for edit theirs in stories { theirs.retain(story => story.fits(faces)) }
 
+    tracker = Tracker(view)
     machine = Machine.all[rng.below(3)]
     for garment in Garment.all {
       odds = model_chance(view, stories, machine, garment)
-      expect (chance(view, machine, garment) - odds).abs() < 1e-9
+      expect (tracker.chance(machine, garment) - odds).abs() < 1e-9
     }
 
-    guessed = guess(view, edit rng).faces
+    guessed = tracker.guess(edit rng).faces
     expect stories.all(theirs => theirs.any(story => story.fits(guessed)))
   }
 }
