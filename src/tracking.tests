@@ -179,3 +179,24 @@ test "the odds and the guesses are those of loading at random, given all that wa
     expect stories.all(theirs => theirs.any(story => story.fits(guessed)))
   }
 }
+
+// Plays a round into machine A, and another into B.
+fn after_two_rounds(seed: Int) -> Game {
+  var game = Game(seed)
+  for machine in [Machine.a, :b] {
+    for seat in Seat.all { game.play(:add(game.view(seat).hamper[0], machine)) }
+  }
+
+  game
+}
+
+test "a garment that was seen and then pulled isn't a card that was already in a machine" {
+  var game = after_two_rounds(1)
+  game.play(:inspect(2))
+  game.play(:add(game.view(:you).hamper[0], :c))
+  game.play(:pull(2))
+
+  view = game.view(:you)
+  pulled = view.cards[1].face else panic("you inspected it")
+  expect Tracker(view).chance(:b, pulled) == 0.0
+}
