@@ -98,13 +98,18 @@ fn first_stories(view: View, seat: Seat) -> List<Story> {
 
 // Returns the ways that the story could go on, given what this view shows after its owner's move.
 fn Story.after(self, move: Move, view: View) -> List<Story> {
-  if move is not :add(_, _) { return [self] }
-
-  @hamper.map(pile => {
-    var next = Story { ..self, hamper: @hamper.filter(other => other != pile) }
-    next.cards[view.cards.size] = pile
-    next
-  })
+  match move {
+    :add(_, _) => @hamper.map(pile => {
+      var next = Story { ..self, hamper: @hamper.filter(other => other != pile) }
+      next.cards[view.cards.size] = pile
+      next
+    })
+    :pull(number) => {
+      pulled = @cards.get(number) else panic("only its owner pulls a card")
+      [Story { ..self, hamper: @hamper + [pulled] }]
+    }
+    :dial(_) | :done | :inspect(_) => [self]
+  }
 }
 
 fn Story.fits(self, faces: Map<Int, Garment>) -> Bool {
@@ -130,8 +135,15 @@ fn model_chance(view: View, stories: [List<Story>], machine: Machine, garment: G
 }
 
 // This may be against the rules, and then the referee refuses it.
-fn any_move(view: View, edit rng: random.Rng) -> Move {
-  if rng.chance(0.2) { return :inspect(rng.between(1, 12)) }
+fn any_move(view: View, watcher: View, edit rng: random.Rng) -> Move {
+  if rng.chance(0.3) { return :inspect(rng.between(1, 12)) }
+  if rng.chance(0.1) { return :pull(rng.between(1, 12)) }
+
+  // A pull tells the most when the card was seen, which would seldom happen by chance.
+  for at, card in watcher.cards {
+    is_caught = card.owner == view.seat and view.seat != watcher.seat and card.face is not none
+    if is_caught and rng.chance(0.6) { return :pull(at + 1) }
+  }
 
   match view.board.turn() {
     :decide(_, :load) => :add(view.hamper[rng.below(view.hamper.size)], Machine.all[rng.below(3)])
@@ -156,7 +168,7 @@ test "the odds and the guesses are those of loading at random, given all that wa
       stories = Seat.all.map(seat => first_stories(game.view(viewer), seat))
     }
 
-    move = any_move(game.view(mover), edit rng)
+    move = any_move(game.view(mover), game.view(viewer), edit rng)
     game.play(move) catch _ { continue }
 
     view = game.view(viewer)
