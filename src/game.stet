@@ -11,7 +11,7 @@ import ./view { CardView, View }
 import ./wash { Wash, is_stained, kept_points }
 
 // A garment that was played this week. `machine` is none once it's back with its owner.
-type Card { garment: Garment, machine: Machine?, is_seen_by: [Bool; 4] }
+type Card { garment: Garment, machine: Machine?, is_seen_by: [Bool; 4], pulled_after: Size? = none }
 
 pub type Game {
   pub readonly board: Board,
@@ -132,6 +132,7 @@ pub fn Game.view(self, seat: Seat) -> View {
   claim result.cards.size == @cards.size and every at, card in @cards {
     result.cards[at].owner == @owners[Int(card.garment)]
       and result.cards[at].machine == card.machine
+      and result.cards[at].pulled_after == card.pulled_after
       and result.cards[at].face
         == if card.is_seen_by[Int(seat)] { some(card.garment) } else { none }
   }
@@ -144,6 +145,7 @@ pub fn Game.view(self, seat: Seat) -> View {
       owner: @owner(card.garment),
       machine: card.machine,
       face: if card.is_seen_by[Int(seat)] { some(card.garment) } else { none },
+      pulled_after: card.pulled_after,
     }),
     owners: @known_owners(seat),
   }
@@ -163,6 +165,7 @@ pub proof fn secrets_dont_show(a: Game, b: Game, seat: Seat) {
   require a.cards.size == b.cards.size
   require every at in 0..a.cards.size {
     a.cards[at].machine == b.cards[at].machine
+      and a.cards[at].pulled_after == b.cards[at].pulled_after
       and a.owner(a.cards[at].garment) == b.owner(b.cards[at].garment)
       and a.cards[at].is_seen_by[Int(seat)] == b.cards[at].is_seen_by[Int(seat)]
       and (if a.cards[at].is_seen_by[Int(seat)] { a.cards[at].garment == b.cards[at].garment })
@@ -175,6 +178,10 @@ pub proof fn secrets_dont_show(a: Game, b: Game, seat: Seat) {
     garment => a.can_load(seat, garment),
     garment => b.can_load(seat, garment),
   )
+
+  prove a.view(seat).hamper == b.view(seat).hamper
+  prove every at in 0..a.cards.size { a.view(seat).cards[at] == b.view(seat).cards[at] }
+  prove every at in 0..garment_count { a.view(seat).owners[at] == b.view(seat).owners[at] }
 }
 
 fn Game.load(self, machine: Machine) -> List<Garment> {
@@ -336,6 +343,18 @@ pub fn Game.play(edit self, move: Move) {
       and @cards[at].machine == if succeeds and move == :pull(at + 1) { none } else { card.machine }
   }
 
+  // A pull is noted with just what everyone saw: how many cards had been played.
+  claim every at, card in @cards {
+    card.pulled_after
+      == if succeeds and move == :pull(at + 1) {
+        some(@cards.size)
+      } else if at < (old @cards).size {
+        (old @cards)[at].pulled_after
+      } else {
+        none
+      }
+  }
+
   // The hampers change only by the garment that was played or pulled.
   claim every garment: Garment {
     @is_in_hamper[Int(garment)] == (old @is_in_hamper)[Int(garment)]
@@ -398,6 +417,7 @@ pub fn Game.play(edit self, move: Move) {
     }
     :pull(number) => {
       @cards[number - 1].machine = none
+      @cards[number - 1].pulled_after = @cards.size
       @is_in_hamper[Int(@cards[number - 1].garment)] = true
       proof dealer.one_flag_differs(
         @owners,
@@ -498,7 +518,9 @@ pub fn Game.run_machine(edit self) -> Wash {
   }
 
   claim every at, card in @cards {
-    card.garment == (old @cards)[at].garment and card.is_seen_by == (old @cards)[at].is_seen_by
+    card.garment == (old @cards)[at].garment
+      and card.is_seen_by == (old @cards)[at].is_seen_by
+      and card.pulled_after == (old @cards)[at].pulled_after
   }
 
   :wash(machine) = @board.turn() else panic("it's a machine's turn")

@@ -3,7 +3,7 @@
 import random
 import ./board { Machine, Seat, hamper_size }
 import ./deck { Garment, Pile, garment_count }
-import ./view { CardView, View }
+import ./view { View }
 import ./wash { is_stained }
 
 // Everyone holds one garment from each pile, so being seen with one rules out the other three.
@@ -32,10 +32,14 @@ fn possible_hampers(view: View, seat: Seat) -> List<List<Pile>> {
   hampers.filter(hamper => hamper.size == hamper_size)
 }
 
-// Returns whether the next card could be the garment from this pile.
-fn Week.allows(self, view: View, card: CardView, pile: Pile) -> Bool {
-  (card.face is not some(face) or face.pile == pile)
-    and @played.all(((at, other)) => other != pile or view.cards[at].machine is none)
+// Returns whether the card at `next` could be the garment from this pile. One that was played
+// before has to have been pulled in between.
+fn Week.allows(self, view: View, next: Int, pile: Pile) -> Bool {
+  if view.cards[next].face is some(face) and face.pile != pile { return false }
+
+  @played.all(((at, other)) => {
+    other != pile or (view.cards[at].pulled_after is some(count) and count <= next)
+  })
 }
 
 // Returns every week that fits the view. If the housemate loads at random, all are equally likely.
@@ -45,7 +49,7 @@ fn possible_weeks(view: View, seat: Seat) -> List<Week> {
     if card.owner != seat { continue }
 
     weeks = weeks.flat_map(week => {
-      piles = week.hamper.filter(pile => week.allows(view, card, pile))
+      piles = week.hamper.filter(pile => week.allows(view, at, pile))
       piles.map(pile => Week { ..week, played: week.played + [(at, pile)] })
     })
   }

@@ -40,7 +40,7 @@ test "inspecting one card changes the odds on its owner's others" {
 }
 
 test "a garment that was seen and then pulled could have been played again" {
-  pulled = CardView { owner: :otis, machine: none, face: :sock }
+  pulled = CardView { owner: :otis, machine: none, face: :sock, pulled_after: 1 }
   view = view_of([(:sock, :otis)], [pulled, face_down(:otis, :b)])
   expect Machine.all.map(machine => Tracker(view).chance(machine, :sock)) == [0.0, 0.25, 0.0]
 }
@@ -54,7 +54,7 @@ test "guesses turn up as often as the odds say" {
       face_down(:priya, :a),
       face_down(:priya, :b),
       CardView { ..face_down(:otis, :b), face: :towel },
-      CardView { owner: :bea, machine: none, face: :jeans },
+      CardView { owner: :bea, machine: none, face: :jeans, pulled_after: 6 },
     ],
   )
   tracker = Tracker(view)

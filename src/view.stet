@@ -3,8 +3,9 @@ import ./board { Board, Machine, Seat, machine_capacity }
 import ./deck { Garment, garment_count }
 
 // A card's back shows its owner. `face` is none unless the viewer played it or inspected it, and
-// `machine` is none once it has left its machine.
-pub data CardView { owner: Seat, machine: Machine?, face: Garment? }
+// `machine` is none once it has left its machine. If it was pulled, `pulled_after` is how many
+// cards had been played by then.
+pub data CardView { owner: Seat, machine: Machine?, face: Garment?, pulled_after: Size? = none }
 
 pub data View {
   seat: Seat,
