@@ -41,6 +41,10 @@ fn housemate_choice(game: Game, edit rng: random.Rng) -> Move uses nothing {
     game.board.turn() is :decide(mover, _) and view == game.view(mover)
   }
 
+  // Nobody else's view is looked at, and nothing overrules the choice.
+  claim before Game.view(_, viewer) { game.board.turn() is :decide(mover, _) and viewer == mover }
+  claim last housemate.choose returned choice and result == choice
+
   :decide(seat, _) = game.board.turn() else panic("it's a housemate's turn")
   housemate.choose(game.view(seat), edit rng)
 }
@@ -84,8 +88,12 @@ fn your_turn(edit game: Game, edit input: io.Reader, task: Task) {
   }
 }
 
-fn housemate_move(edit game: Game, seat: Seat, edit rng: random.Rng) {
+fn housemate_move(edit game: Game, seat: Seat, edit rng: random.Rng) uses Console {
+  // The move that's made is the one that the housemate chose.
+  claim before Game.play(_, made) { last housemate_choice returned chosen and made == chosen }
+
   // The move may name a face-down card, so all that's printed is its announcement in your view.
+  claim Console.line never called
   claim before Console.print(line) {
     any screen.announce(seen, _, _) returned words { seen.seat == :you and line == words }
   }
