@@ -376,6 +376,17 @@ pub fn Game.play(edit self, move: Move) {
     @cards[number - 1].is_seen_by[Int(mover)] and @has_seen(mover, @cards[number - 1].garment)
   }
 
+  // Nobody loses sight of a card, or has to pay to see their own.
+  claim every at, card in old @cards {
+    every seat: Seat {
+      if card.is_seen_by[Int(seat)] { @cards[at].is_seen_by[Int(seat)] }
+    }
+  }
+
+  claim if succeeds and move is :add(garment, _) {
+    @cards[@cards.size - 1].is_seen_by[Int(@owner(garment))]
+  }
+
   // A move shows a face only to the mover, and only that of the card they played or inspected.
   claim every seat: Seat, garment: Garment {
     if @has_seen(seat, garment) != (old self).has_seen(seat, garment) {
