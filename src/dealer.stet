@@ -21,6 +21,22 @@ pub spec fn hamper_count(
   Garment.all.count(garment => owners[Int(garment)] == seat and is_in_hamper[Int(garment)])
 }
 
+// No stained garment is left out of a hamper that has an unstained one in it.
+pub spec fn has_stained_first(
+  owners: [Seat; garment_count],
+  is_in_hamper: [Bool; garment_count],
+  dyes: Dyes,
+) -> Bool {
+  every left: Garment, taken: Garment {
+    if owners[Int(left)] == owners[Int(taken)]
+        and not is_in_hamper[Int(left)]
+        and is_in_hamper[Int(taken)]
+        and is_stained(dyes, left) {
+      is_stained(dyes, taken)
+    }
+  }
+}
+
 // Returns each garment's owner.
 pub fn deal(edit rng: random.Rng) -> [Seat; garment_count] {
   claim is_fair_deal(result)
@@ -62,6 +78,7 @@ pub fn fill_hampers(
 
   claim never panics
   claim every seat: Seat { hamper_count(owners, result, seat) == 4 }
+  claim has_stained_first(owners, result, dyes)
 
   var is_in_hamper = [false; garment_count]
   for done, seat in Seat.all {
@@ -73,6 +90,8 @@ pub fn fill_hampers(
       if is_in_hamper[Int(each)] { Int(owners[Int(each)]) < done }
     }
 
+    invariant has_stained_first(owners, is_in_hamper, dyes)
+
     var wardrobe = Garment.all.filter(garment => owners[Int(garment)] == seat)
     spec dealt = wardrobe
     proof everyone_has_six(owners, seat)
@@ -82,6 +101,14 @@ pub fn fill_hampers(
     proof permutation_distinct(wardrobe, dealt, garment => garment)
     prove has_no_repeats(wardrobe)
     prove every garment in wardrobe { owners[Int(garment)] == seat }
+    prove every each: Garment {
+      if owners[Int(each)] == seat { wardrobe.has(each) }
+    }
+
+    prove every i in 0..wardrobe.size, j in 0..i {
+      if is_stained(dyes, wardrobe[i]) { is_stained(dyes, wardrobe[j]) }
+    }
+
     spec before = is_in_hamper
     for at, garment in wardrobe[..hamper_size] {
       invariant every each: Seat {

@@ -504,6 +504,11 @@ pub fn Game.run_machine(edit self) -> Wash {
       }
   }
 
+  // The refill takes stained clothes first, which the tracking relies on.
+  claim if (old @board).turn() == :wash(:c) {
+    dealer.has_stained_first(@owners, @is_in_hamper, @board.dyes)
+  }
+
   // The dye is what that one wash makes of it, and no garment outside the machine is touched.
   claim @board.dyes.is_washed_from(old @board.dyes, result.load, result.temperature)
   claim every color: Color, garment: Garment {
