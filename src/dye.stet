@@ -150,6 +150,17 @@ pub fn Dyes.wash(edit self, load: [Garment], temperature: Temperature) {
   @by_color[2].wash(load, temperature)
 }
 
+// If nothing came back out of the drain, then dye that one garment gained was lost by another.
+pub proof fn gains_were_lost(before: Dyes, after: Dyes, color: Color) {
+  require after.rinsed(color) >= before.rinsed(color)
+
+  claim every gainer: Garment {
+    if after.drops(gainer, color) > before.drops(gainer, color) {
+      Garment.all.any(loser => after.drops(loser, color) < before.drops(loser, color))
+    }
+  }
+}
+
 // Each color's total never changes, and no garment makes up the sum by holding less than nothing.
 pub proof fn dye_is_conserved(dyes: Dyes, color: Color, garment: Garment) {
   claim dyes.in_clothes(color) + dyes.rinsed(color) == color.supply

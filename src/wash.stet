@@ -32,12 +32,21 @@ pub type Wash {
   pub readonly after: Dyes,
 }
   claim if has_no_repeats(@load) { @after.is_washed_from(@before, @load, @temperature) }
+  // Dye that a garment gained came from another in the same load.
+  claim every color: Color, gainer: Garment {
+    if @after.drops(gainer, color) > @before.drops(gainer, color) {
+      @load.any(loser => @after.drops(loser, color) < @before.drops(loser, color))
+    }
+  }
 
 pub fn Wash.new(before: Dyes, load: [Garment], temperature: Temperature) -> Wash {
   claim result.load == load and result.temperature == temperature and result.before == before
 
   var after = before
   after.wash(load, temperature)
+  proof dye.gains_were_lost(before, after, :red)
+  proof dye.gains_were_lost(before, after, :blue)
+  proof dye.gains_were_lost(before, after, :yellow)
   Wash { load: copy load, temperature, before, after }
 }
 
@@ -90,6 +99,7 @@ pub fn Wash.culprit(self, color: Color) -> Garment? {
 // Returns a culprit for each color that some victim gained the most of. A trace of another color
 // isn't worth an accusation.
 pub fn Wash.culprits(self) -> List<(Color, Garment)> {
+  claim never panics
   claim every (color, blamed) in result { @culprit(color) == blamed }
 
   // A color is blamed only if it did harm, and harm never goes unblamed.
@@ -103,6 +113,10 @@ pub fn Wash.culprits(self) -> List<(Color, Garment)> {
 
   victims = @load.filter(garment => @is_victim(garment))
   harmful = Color.all.filter(color => victims.any(victim => @most_gained(victim) == color))
+
+  // A victim gained some of its worst color, so another garment lost some.
+  prove every victim in victims { @lost(victim, @most_gained(victim)) < 0 }
+  prove every color in harmful { @load.any(garment => @lost(garment, color) > 0) }
 
   harmful.map(color => (color, @culprit(color) else panic("dye that was gained was also lost")))
 }
