@@ -40,18 +40,19 @@ order of the turns as given, and stop short of the printed words unless they say
 2. **Garments.** Everyone owns one from each pile. None changes hands or is in two places at once,
    and only its owner can play it or pull it. It stays in its machine until it's pulled or that
    machine runs, and every machine is empty when a week ends. Each week's hamper then holds four of
-   your own.
+   your own, stained ones first.
 3. **Secrets.** A housemate's view is true, and is the same whatever is in the others' hampers,
    whatever the cards they haven't seen are, and whoever owns the garments they haven't seen. They
-   see another's card only by inspecting it, or when it's washed. Whether a move is refused, and why,
-   depends only on the mover's view. A computer housemate chooses from its own view. When it has
-   moved, all that's printed is an announcement made from your view, whose words are the same
-   whichever garment was played. Whole wardrobes are turned up only when the game is over.
+   see another's card only by inspecting it, or when it's washed, and one that they played or
+   inspected stays face up to them. Whether a move is refused, and why, depends only on the mover's
+   view. A computer housemate's move is the one chosen from its own view and some random numbers.
+   When it has moved, all that's printed is an announcement made from your view, whose words are the
+   same whichever garment was played. Whole wardrobes are turned up only when the game is over.
 4. **Scores.** A washed garment scores, for its owner, exactly if it comes out unstained. The final
    total is those points, the coins that are left and the points of each unstained garment they own.
 5. **Blame.** A color has a culprit exactly if some garment came out stained, with more dye than
    before, and gained the most of that color. The culprit lost some of it, nothing in the load lost
-   more, and a tie goes to the one played first.
+   more, and a tie goes to the one played first. There's always such a garment to name.
 6. **Moves.** Every fair move is accepted, and no other. Inspecting costs the mover 1 coin and shows
    them the card, pulling costs 2, nobody goes into debt, and a refused move changes nothing.
 7. **No dead ends.** Whoever's turn it is has a free move that ends it, and every dial is set before
@@ -61,13 +62,11 @@ The compiler also checks that only main calls the referee, reads or prints (pack
 another's view is made only to choose their move, by a function that can't print (src/main.stet).
 
 ## What's only tested or checked as it runs
-That a color which did harm was also lost by some garment is checked as each wash is reported.
-
-The rest is tested:
-- The tables' numbers, the order of the turns, that any seat may get the sock, and that stained
-  clothes fill a hamper first.
-- The tracking and its odds, and the housemates' choices. That they pick a legal move is tested, and
-  checked on every move.
+- The tables' numbers, the order of the turns, and that any seat may get the sock.
+- The tracking and its odds, against a slow model that follows whole games move by move.
+- The housemates' choices. That they pick a legal move is tested, and checked on every move.
+- The housemates' random numbers come from the same seed as the deal. Nothing proves that they give
+  none of it away.
 - Reading commands, and the printed lines: that they show the table, each wash, its culprits, the
   scores and the winner correctly. Tests also read whole games for a garment that you shouldn't
   know of, and play whole games through the built program.
