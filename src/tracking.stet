@@ -78,6 +78,7 @@ pub fn Tracker.chance(self, machine: Machine, garment: Garment) -> F64 {
 }
 
 // One way that the deal, the hampers and the loads could be.
+// The viewer's own hamper is guessed like the others', so read that one from the view.
 pub data Guess {
   owners: [Seat; garment_count],
   hampers: [List<Garment>; 4],  // as the week began
