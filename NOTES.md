@@ -1,16 +1,6 @@
 # Notes
 
 ## Open questions
-SPEC.md is a brief, so the deck, the prices and the length of a game were chosen here.
-- It names one red sock, but says that a wash prints "the colors". Two weaker dyes, blue and yellow,
-  were added so that there are colors to mix.
-- It doesn't say what a housemate pays with. Each has a purse of coins that lasts the whole game.
-- Should the sock's owner be handicapped? It's left as luck of the deal: in 1,000 games between computer
-  housemates, its owner won or shared 44 in 100.
-- Should the odds allow for motives? They suppose that everyone loads at random from their hamper, as
-  `rules` says, but the computer housemates hold stained clothes back. In 3,000 games, a stained
-  garment that was listed at 36% on average was there 23% of the time, and the sock, listed at 20%,
-  was there 25% of the time. The alternative is to weigh each card by how well it would pay to play.
 - Should leaving at the last "Enter to go on" still print the final count? Every wash has run by
   then, but it abandons the game like any other quit, and no winner is named.
 
@@ -25,6 +15,13 @@ SPEC.md is a brief, so the deck, the prices and the length of a game were chosen
 7. A game never gets stuck: whoever's turn it is has a move that ends it.
 
 ## Other rules
+The owner has settled these.
+- There are two weaker dyes, blue and yellow, beside the sock's red.
+- Each housemate pays from a purse of coins that lasts the whole game.
+- The sock's owner gets no handicap.
+- The odds suppose that everyone loads at random from their hamper, since any motive would be a guess.
+- An input line has no limit on its length.
+
 The game's `rules` command gives the rules of play. These aren't in it, or in README.md.
 - You lead in week 1, and the lead moves on one seat a week. The leader and the next two set the
   dials of machines A, B and C, so whoever loads last sets none.

@@ -20,6 +20,10 @@ dial each, and after a last call the machines run. Hotter washes score more and 
 | `notes` | see who could still hold what |
 | `look`, `rules`, `help`, `quit` | see the machines, the full rules or the commands, or leave |
 
+Under a machine, "could hide" gives the odds that a garment which bleeds is among its face-down
+cards. They suppose that everyone loads at random, and the computer housemates don't. Against them,
+a stained garment is there less often than "could hide" says, and the sock more often.
+
 Each wash prints the colors and the culprit:
 
     Machine C runs hot. The door opens:
