@@ -197,6 +197,57 @@ test "quitting, or the end of the input, leaves politely" with scenarios {
   })
 }
 
+// A whole game with seed 7. Each week's last line answers its "Enter to go on."
+const whole_game = "towel a\nsmock a\nmittens a\nhot\ndone\ndone\n"
+  + "dress c\ntowel c\nsmock c\ndone\ndone\n"
+  + "dress c\ntowel c\nsmock c\nhot\ndone\ndone\n"
+  + "dress b\nsmock b\nmittens b\nhot\ndone\ndone\n"
+
+fn first_lines(input: Str, count: Size) -> Text {
+  input.lines()[..count].map(line => "{line}\n").join("")
+}
+
+test "leaving after the last wash prints just what going on does" with scenarios {
+  set_time_limit(120s)
+  with_game(() => {
+    finished = output_of(whole_game)
+    expect finished.ends_with("""
+      > Enter to go on.
+
+      === The final count ===
+               washes  wardrobe  coins  total
+        You        79        16      6    101
+        Priya      52        16      2     70
+        Otis       45        16      6     67
+        Bea        50        13      1     64
+
+      It was Bea's red sock.
+        Stained for good: Bea's white tee, in baby blue.
+
+      You win!
+      To play this deal again: --seed 7
+
+      """)
+    for leaving in ["quit\n", "q\n", ""] {
+      expect output_of(first_lines(whole_game, 22) + leaving) == finished
+    }
+  })
+}
+
+test "quitting at the very last call runs no machine, and names no winner" with scenarios {
+  with_game(() => {
+    (_, some(week)) = output_of(first_lines(whole_game, 21) + "quit\n").cut_text("=== Week 4")
+      else panic("the last week didn't begin")
+    expect not week.contains("The door opens") and not week.contains("The final count")
+    expect week.ends_with("""
+      > Last call: Enter to wash. Or inspect N, pull N, help. (6 coins)
+      You leave your washing to its fate.
+      To play this deal again: --seed 7
+
+      """)
+  })
+}
+
 test "there's color on a terminal, and none in a pipe" with scenarios {
   with_game(() => {
     expect not output_of("notes\n").contains("\u{1b}")
