@@ -82,6 +82,11 @@ pub spec fn Board.loads_made(self, seat: Seat) -> Int {
   (min(@step % steps_per_week, first_dial) + 3 - places) / 4
 }
 
+// Returns how many times a machine has run, in all weeks.
+pub spec fn Board.washes_run(self) -> Int {
+  3 * (@step / steps_per_week) + max(@step % steps_per_week - first_wash, 0)
+}
+
 // Returns the turn that ended most recently.
 pub fn Board.last_turn(self) -> Turn {
   require @step > 0

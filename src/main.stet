@@ -74,9 +74,13 @@ fn ask(edit input: io.Reader, view: View, prompt: Str) -> Move {
 }
 
 fn your_turn(edit game: Game, edit input: io.Reader, task: Task) {
+  claim game.board.step == old game.board.step + Int(succeeds)
+
   print([""] + screen.table_lines(your_view(game)))
   step = game.board.step
   while game.board.step == step {
+    invariant step <= game.board.step <= step + 1
+
     view = your_view(game)
     move = ask(edit input, view, screen.prompt(view, task))
     game.play(move) catch refusal {
@@ -119,11 +123,24 @@ fn end_week(edit input: io.Reader, view: View) {
 }
 
 fn play(seed: Int) {
+  // A game is finished once its three machines have run four times, unless the input can't be read.
+  claim succeeds == (Game.run_machine.calls.size == 12 and io.Reader.read_line never failed)
+
+  // A finished game is counted once. Any other turns up nobody's cards, and has no winner.
+  claim report.final_lines.calls.size == Int(succeeds)
+  claim if fails { Game.standing never called }
+
   var game = Game(seed), rng = random.stream(seed, 1), input = io.stdin()
   Console.print(guide.welcome)
   for week in 1..=weeks {
+    invariant game.board.step == (week - 1) * steps_per_week
+    invariant Game.run_machine.calls.size == 3 * (week - 1)
+
     print(["", "=== Week {week} of {weeks} ==="])
     while game.board.step < week * steps_per_week {
+      invariant game.board.step <= week * steps_per_week
+      invariant Game.run_machine.calls.size == game.board.washes_run()
+
       match game.board.turn() {
         :decide(:you, task) => your_turn(edit game, edit input, task)
         :decide(seat, _) => housemate_move(edit game, seat, edit rng)

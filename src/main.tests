@@ -5,8 +5,8 @@ import ./deck { Garment }
 fn with_game(scene: fn()) { scenarios.run(main, autostart: false, scene) }
 
 // With seed 7 you lead, with the towel, the smock, the mittens and the shorts in your hamper.
-fn output_of(input: Str) -> Text {
-  outcome = run_command("--seed 7", input: input)
+fn output_of(input: Str, seed: Int = 7) -> Text {
+  outcome = run_command("--seed {seed}", input: input)
   expect outcome.exit_code == 0 and outcome.stderr == ""
   outcome.stdout
 }
@@ -245,6 +245,36 @@ test "quitting at the very last call runs no machine, and names no winner" with 
       To play this deal again: --seed 7
 
       """)
+  })
+}
+
+// Returns all that had been printed when each line of input was asked for.
+fn screens_at_prompts(output: Str) -> List<Text> {
+  var screens = List<Text>(), printed = ""
+  for line in output.lines() {
+    printed += "{line}\n"
+    if line.starts_with("> ") { screens.push(printed) }
+  }
+
+  screens
+}
+
+fn shows_every_wash(printed: Str) -> Bool {
+  printed.count("The door opens:") + printed.count("stands empty.") == 12
+}
+
+test "wherever you leave, there's a final count exactly if every wash has run" with scenarios {
+  set_time_limit(120s)
+  (seed, leaving) = each((1, "quit\n"), (2, ""))
+  input = played_directly(seed).input
+  goodbye = "You leave your washing to its fate.\nTo play this deal again: --seed {seed}\n"
+  with_game(() => {
+    finished = output_of(input, seed)
+    expect finished.count("=== The final count ===") == 1
+    for answered, printed in screens_at_prompts(finished) {
+      expected = if shows_every_wash(printed) { finished } else { printed + goodbye }
+      expect output_of(first_lines(input, answered) + leaving, seed) == expected
+    }
   })
 }
 
