@@ -1,9 +1,5 @@
 # Notes
 
-## Open questions
-- Should leaving at the last "Enter to go on" still print the final count? Every wash has run by
-  then, but it abandons the game like any other quit, and no winner is named.
-
 ## Rules that must always hold
 1. Dye is never made or lost. Each drop is in a garment, or has been counted as rinsed away.
 2. I get all my own garments back after every wash, and nobody else can play or pull them.
@@ -13,6 +9,9 @@
 5. Nobody is blamed falsely. The culprit is the garment that lost the most of that dye in that load.
 6. I pay the listed price and never go into debt, and a move that's refused changes nothing.
 7. A game never gets stuck: whoever's turn it is has a move that ends it.
+8. A game whose last wash has run ends with its final count, printed once, whether I go on, quit or
+   run out of input.
+9. Leaving before then turns up nobody's cards and names no winner.
 
 ## Other rules
 The owner has settled these.
@@ -36,4 +35,6 @@ The game's `rules` command gives the rules of play. These aren't in it, or in RE
   that was pulled is known to be in its hamper, and can only be a card that was played afterward.
 - "Could hide" lists at most three garments, of those with 30 drops or more, the worst first.
 - Equal totals share the win.
-- Quitting, or the end of the input, abandons the game and exits with 0. Nothing is saved.
+- Quitting, or the end of the input, exits with 0. At the pause after the last wash, it prints just
+  what Enter does. Any earlier, it abandons the game. Nothing is saved.
+- An error in reading the input exits with 2 and no final count, even at that last pause.

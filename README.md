@@ -61,6 +61,10 @@ order of the turns as given, and stop short of the printed words unless they say
    them the card, pulling costs 2, nobody goes into debt, and a refused move changes nothing.
 7. **No dead ends.** Whoever's turn it is has a free move that ends it, and every dial is set before
    its machine runs. The referee never panics on a move or a wash.
+8. **The final count.** Once all twelve washes have run, the final count is drawn up exactly once,
+   whether you go on, quit or run out of input. An error in reading the input still ends the game
+   without it.
+9. **Leaving early.** A game that ends any sooner has no count, and turns up nobody's wardrobe.
 
 The compiler also checks that only main calls the referee, reads or prints (package.stet), and that
 another's view is made only to choose their move, by a function that can't print (src/main.stet).
@@ -73,7 +77,7 @@ another's view is made only to choose their move, by a function that can't print
   none of it away.
 - Reading commands, and the printed lines: that they show the table, each wash, its culprits, the
   scores and the winner correctly. Tests also read whole games for a garment that you shouldn't
-  know of, and play whole games through the built program.
+  know of, leave them at every prompt, and play them through the built program.
 
 ## The code
 | In src/ | |

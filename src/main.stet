@@ -149,7 +149,10 @@ fn play(seed: Int) {
       }
     }
 
-    end_week(edit input, your_view(game))
+    end_week(edit input, your_view(game)) catch Left(left) {
+      // After the last wash there's no game left to abandon, so leaving is the same as going on.
+      if game.board.turn() != :over { fail left }
+    }
   }
 
   standings = Seat.all.map(seat => game.standing(seat))
