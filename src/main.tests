@@ -278,6 +278,44 @@ test "wherever you leave, there's a final count exactly if every wash has run" w
   })
 }
 
+test "after the last wash, look says that the washing is done" with scenarios {
+  set_time_limit(120s)
+  with_game(() => {
+    ending = "\n=== The final count ==="
+    answer = """
+      All the washing is done.
+      Points (and coins): You 79 (6), Bea 50 (1), Otis 45 (6), Priya 52 (2)
+      > Enter to go on.
+
+      """
+    expect output_of(first_lines(whole_game, 22) + "look\nquit\n")
+      == output_of(whole_game).replace(ending, answer + ending)
+  })
+}
+
+test "after week 3, look shows the week to come, and quitting abandons it" with scenarios {
+  with_game(() => {
+    output = output_of(first_lines(whole_game, 16) + "look\nquit\n")
+    expect not output.contains("The final count")
+    expect output.ends_with("""
+      > Enter to go on.
+      Machine A, 0 of 5, Priya's dial
+      Machine B, 0 of 5, your dial
+      Machine C, 0 of 5, Bea's dial
+      Your hamper
+        summer dress      5 points  soak 2  clean, 2 drops
+        painter's smock   3 points  soak 2  clean, 2 drops
+        woolly mittens    2 points  soak 1  clean
+        nylon shorts      1 point   soak 0  clean
+      Points (and coins): You 60 (6), Bea 41 (2), Otis 36 (6), Priya 39 (3)
+      > Enter to go on.
+      You leave your washing to its fate.
+      To play this deal again: --seed 7
+
+      """)
+  })
+}
+
 test "there's color on a terminal, and none in a pipe" with scenarios {
   with_game(() => {
     expect not output_of("notes\n").contains("\u{1b}")
