@@ -58,7 +58,12 @@ pub fn Board.week(self) -> Int { @step / steps_per_week + 1 }
 fn Board.seat_at(self, places: Size) -> Seat { Seat.all[(@week() - 1 + places) % 4] }
 
 // Whoever loads last has seen the most, and so gets no dial that week.
-pub fn Board.dial_setter(self, machine: Machine) -> Seat { @seat_at(Int(machine)) }
+pub fn Board.dial_setter(self, machine: Machine) -> Seat {
+  // Nobody has a dial in a week that never comes.
+  proved require @week() <= weeks
+
+  @seat_at(Int(machine))
+}
 
 pub fn Board.turn(self) -> Turn {
   if @week() > weeks { return :over }

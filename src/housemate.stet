@@ -86,6 +86,8 @@ fn add_rivals_to_come(view: View, edit guess: Guess, edit rng: random.Rng) {
 
 // Returns what a machine is worth with these garments added, before its dial has been set.
 fn prospect(view: View, guesses: [Guess], machine: Machine, added: [Garment]) -> F64 {
+  proved require view.board.turn() != :over
+
   by_temperature = Temperature.all.map(temperature => {
     mean(guesses.map(guess => value(view, guess, guess.loads[Int(machine)] + added, temperature)))
   })
@@ -96,6 +98,8 @@ fn prospect(view: View, guesses: [Guess], machine: Machine, added: [Garment]) ->
 }
 
 fn best_addition(view: View, guesses: [Guess]) -> Move {
+  proved require view.board.turn() != :over
+
   var choices = List<(Move, F64)>()
   for machine in Machine.all.filter(machine => view.has_room(machine)) {
     without = prospect(view, guesses, machine, [])

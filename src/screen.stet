@@ -39,6 +39,8 @@ fn warnings(view: View, machine: Machine) -> List<Text> {
 }
 
 fn machine_lines(view: View, machine: Machine) -> List<Text> {
+  proved require view.board.turn() != :over
+
   setter = view.board.dial_setter(machine)
   dial = if view.board.dials[Int(machine)] is some(temperature) {
     "set to {temperature}"

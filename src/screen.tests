@@ -1,4 +1,4 @@
-import ./board { Board }
+import ./board { Board, steps_per_week }
 import ./dye { Dyes }
 import ./view { CardView }
 
@@ -53,6 +53,13 @@ test "once the loading is over, the table shows the dials as they were set, and 
     "Machine C, 2 of 5, Otis's dial",
   ]
   expect prompt(view, :dial(:c)).starts_with("> Set machine C: cold, warm or hot. ")
+}
+
+test "the table shows the machines at every step of the four weeks, and none afterward" {
+  step = each(0..=4 * steps_per_week)
+  view = View { ..example_view(), board: Board { step, dyes: Dyes.new() }, cards: [] }
+  machine_count = table_lines(view).count(line => line.starts_with("Machine "))
+  expect machine_count == if step < 4 * steps_per_week { 3 } else { 0 }
 }
 
 test "the warnings are of the three worst garments that have 30 drops or more" {
