@@ -34,6 +34,7 @@ The game's `rules` command gives the rules of play. These aren't in it, or in RE
 - The odds, yours and the housemates', allow for stained clothes filling a hamper first. A garment
   that was pulled is known to be in its hamper, and can only be a card that was played afterward.
 - "Could hide" lists at most three garments, of those with 30 drops or more, the worst first.
+- After the last wash, `look` prints "All the washing is done." and the points, and no machines.
 - Equal totals share the win.
 - Quitting, or the end of the input, exits with 0. At the pause after the last wash, it prints just
   what Enter does. Any earlier, it abandons the game. Nothing is saved.

@@ -68,6 +68,8 @@ fn garment_line(view: View, garment: Garment) -> Text {
 
 // Returns the machines, and the hamper too while it's time to load them.
 pub fn table_lines(view: View) -> List<Text> {
+  if view.board.turn() == :over { return ["All the washing is done."] }
+
   var lines = Machine.all.flat_map(machine => machine_lines(view, machine))
   if view.board.turn() is :decide(_, :load) {
     lines.push("Your hamper")
