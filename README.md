@@ -63,7 +63,7 @@ order of the turns as given, and stop short of the printed words unless they say
    its machine runs. The referee never panics on a move or a wash.
 8. **The final count.** Once all twelve washes have run, the final count is drawn up exactly once,
    whether you go on, quit or run out of input. An error in reading the input still ends the game
-   without it.
+   without it. Printing the count is only tested.
 9. **Leaving early.** A game that ends any sooner has no count, and turns up nobody's wardrobe.
 
 The compiler also checks that only main calls the referee, reads or prints (package.stet), and that
