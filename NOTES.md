@@ -12,6 +12,11 @@
 8. A game whose last wash has run ends with its final count, printed once, whether I go on, quit or
    run out of input.
 9. Leaving before then turns up nobody's cards and names no winner.
+10. Nobody sees another's secrets. From my `go` to the next wipe, the screen shows only what I may
+    know. At all other times it shows only what everyone knows.
+11. The same seed and the same moves give the same washes and scores, whether people or the computer
+    make them.
+12. Without `--players` there's no handover and no wipe, and the whole game speaks to me as "you".
 
 ## Other rules
 The owner has settled these.
@@ -22,8 +27,8 @@ The owner has settled these.
 - An input line has no limit on its length.
 
 The game's `rules` command gives the rules of play. These aren't in it, or in README.md.
-- You lead in week 1, and the lead moves on one seat a week. The leader and the next two set the
-  dials of machines A, B and C, so whoever loads last sets none.
+- You, or the first of `--players`, lead in week 1, and the lead moves on one seat a week. The leader
+  and the next two set the dials of machines A, B and C, so whoever loads last sets none.
 - Dye moves in whole drops, one color at a time. What runs is rounded down, and what doesn't divide
   into equal shares is rinsed away, so a few drops in the water may reach no garment.
 - Dyed garments and synthetics soak up nothing, and are never stained.
@@ -39,3 +44,19 @@ The game's `rules` command gives the rules of play. These aren't in it, or in RE
 - Quitting, or the end of the input, exits with 0. At the pause after the last wash, it prints just
   what Enter does. Any earlier, it abandons the game. Nothing is saved.
 - An error in reading the input exits with 2 and no final count, even at that last pause.
+
+With `--players`:
+- A bad list exits with 2, says why on standard error, and prints nothing else. A person may have the
+  name of a computer housemate whose seat is taken, as in `Bea,Ann`.
+- Only `go`, in either case, opens a turn. Anywhere but at a handover, it isn't understood.
+- After `go` I'm told the others' moves since my last turn that week, in order. "You" means me until
+  the wipe. At all other times everyone goes by name.
+- If I'm also the next person to play that week, there's no wipe or handover between my turns.
+- A wipe clears a terminal even with `NO_COLOR`. Anywhere else it prints `--- screen wiped ---`.
+- After a week's last wipe come all the moves of its last calls, the washes, the tally and one pause.
+- Only computer housemates complain of a stain.
+- At a handover or the pause, `look` shows every card face down, with no hamper and no odds, and
+  `notes` goes by the washes alone, even if everyone has inspected a card. A move is refused, and so
+  is Enter at a handover.
+- Anyone's `quit` ends the game for all. A game that ends during a person's turn wipes the screen
+  first. The closing line repeats `--players`.
