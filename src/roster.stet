@@ -1,0 +1,38 @@
+// Who sits in each seat, a person or the computer, and what they're called.
+import ./board { Seat }
+
+// The people's names, in the order of their seats. It's empty if you play alone.
+pub type Roster { pub readonly players: List<Text> }
+
+pub table BadList | message: LogLine {
+  wrong_count     | "needs two to four names, as in Ann,Raj"
+  bad_name        | "has a name that isn't 1 to 10 letters from A to Z"
+  named_you       | "can't call anyone \"you\""
+  name_taken      | "has a name twice, or that of a computer housemate in this game"
+}
+
+pub fn Roster.alone() -> Roster { Roster { players: [] } }
+
+// Reads a list such as "Ann,Raj".
+pub fn Roster.parse(list: Str) -> Roster {
+  roster = Roster { players: list.split(',').map(name => "{name}") }
+  if not (2 <= roster.players.size <= 4) { fail BadList.wrong_count }
+  if not roster.players.all(name => is_name(name)) { fail BadList.bad_name }
+
+  names = Set.of(Seat.all.map(seat => roster.name(seat).lower_ascii()))
+  if names.has("you") { fail BadList.named_you }
+  if names.size < Seat.all.size { fail BadList.name_taken }
+  roster
+}
+
+fn is_name(text: Str) -> Bool {
+  1 <= text.size <= 10 and text.bytes.all(byte => byte.is_letter())
+}
+
+pub fn Roster.is_shared(self) -> Bool { not @players.is_empty() }
+
+pub fn Roster.is_person(self, seat: Seat) -> Bool { seat == :you or Int(seat) < @players.size }
+
+pub fn Roster.name(self, seat: Seat) -> Text {
+  if Int(seat) < @players.size { @players[Int(seat)] } else { seat.title }
+}
