@@ -2,11 +2,12 @@
 import ./deck { Garment, Temperature }
 import ./dye { Dyes }
 
-pub table Seat | title: Str | possessive: Str {
-  you          | "You"      | "your"
-  bea          | "Bea"      | "Bea's"
-  otis         | "Otis"     | "Otis's"
-  priya        | "Priya"    | "Priya's"
+// A seat is named for whoever has it when you play alone. The roster says who has it in this game.
+pub table Seat | title: Str {
+  you          | "You"
+  bea          | "Bea"
+  otis         | "Otis"
+  priya        | "Priya"
 }
 
 pub table Machine | letter: Str {

@@ -11,6 +11,7 @@ import ./game { Game }
 import ./guide
 import ./housemate
 import ./report
+import ./roster { Roster }
 import ./screen
 import ./shade
 import ./view { View }
@@ -57,14 +58,14 @@ fn print(lines: [Text]) {
 }
 
 // Prompts until the player names a move, and answers their other commands meanwhile.
-fn ask(edit input: io.Reader, view: View, prompt: Str) -> Move {
+fn ask(edit input: io.Reader, view: View, roster: Roster, prompt: Str) -> Move {
   loop {
     Console.print(prompt)
     line = input.read_line() else fail Left {}
     match command.parse(line.utf8_lossy()) {
       some(:play(move)) => return move
-      some(:look) => print(screen.table_lines(view) + [report.score_line(view.board)])
-      some(:notes) => print(screen.note_lines(view))
+      some(:look) => print(screen.table_lines(view, roster) + [report.score_line(view, roster)])
+      some(:notes) => print(screen.note_lines(view, roster))
       some(:rules) => Console.print(guide.rules())
       some(:help) => Console.print(command.help)
       some(:quit) => fail Left {}
@@ -73,56 +74,55 @@ fn ask(edit input: io.Reader, view: View, prompt: Str) -> Move {
   }
 }
 
-fn your_turn(edit game: Game, edit input: io.Reader, task: Task) {
+fn your_turn(edit game: Game, edit input: io.Reader, roster: Roster, task: Task) {
   claim game.board.step == old game.board.step + Int(succeeds)
 
-  print([""] + screen.table_lines(your_view(game)))
+  print([""] + screen.table_lines(your_view(game), roster))
   step = game.board.step
   while game.board.step == step {
     invariant step <= game.board.step <= step + 1
 
     view = your_view(game)
-    move = ask(edit input, view, screen.prompt(view, task))
+    move = ask(edit input, view, roster, screen.prompt(view, task))
     game.play(move) catch refusal {
       Console.print(guide.explain(refusal))
       continue
     }
 
-    print([screen.announce(your_view(game), :you, move)])
+    print([screen.announce(your_view(game), roster, :you, move)])
   }
 }
 
-fn housemate_move(edit game: Game, seat: Seat, edit rng: random.Rng) uses Console {
+fn housemate_move(edit game: Game, roster: Roster, seat: Seat, edit rng: random.Rng) uses Console {
   // The move that's made is the one that the housemate chose.
   claim before Game.play(_, made) { last housemate_choice returned chosen and made == chosen }
 
   // The move may name a face-down card, so all that's printed is its announcement in your view.
   claim Console.line never called
   claim before Console.print(line) {
-    any screen.announce(seen, _, _) returned words { seen.seat == :you and line == words }
+    any screen.announce(seen, _, _, _) returned words { seen.seat == :you and line == words }
   }
 
   move = housemate_choice(game, edit rng)
   game.play(move) catch refusal { panic("{seat.title} made an illegal move: {refusal}") }
-  Console.print(screen.announce(your_view(game), seat, move))
+  Console.print(screen.announce(your_view(game), roster, seat, move))
 }
 
-fn run_machine(edit game: Game, machine: Machine) {
+fn run_machine(edit game: Game, roster: Roster, machine: Machine) {
   wash = game.run_machine()
-  print([""] + report.wash_lines(your_view(game), machine, wash))
+  print([""] + report.wash_lines(your_view(game), roster, machine, wash))
 }
 
 // Prints the tally and waits, so that the washes don't scroll away unread.
-fn end_week(edit input: io.Reader, view: View) {
-  print(
-    ["", "Where the dye is"] + report.dye_lines(view.board.dyes) + [report.score_line(view.board)]
-  )
-  while ask(edit input, view, "> Enter to go on.") != :done {
+fn end_week(edit input: io.Reader, view: View, roster: Roster) {
+  print(["", "Where the dye is"] + report.dye_lines(view.board.dyes))
+  print([report.score_line(view, roster)])
+  while ask(edit input, view, roster, "> Enter to go on.") != :done {
     Console.print(guide.explain(:wrong_time))
   }
 }
 
-fn play(seed: Int) {
+fn play(seed: Int, roster: Roster) {
   // A game is finished once its three machines have run four times, unless the input can't be read.
   claim succeeds == (Game.run_machine.calls.size == 12 and io.Reader.read_line never failed)
 
@@ -142,27 +142,29 @@ fn play(seed: Int) {
       invariant Game.run_machine.calls.size == game.board.washes_run()
 
       match game.board.turn() {
-        :decide(:you, task) => your_turn(edit game, edit input, task)
-        :decide(seat, _) => housemate_move(edit game, seat, edit rng)
-        :wash(machine) => run_machine(edit game, machine)
+        :decide(:you, task) => your_turn(edit game, edit input, roster, task)
+        :decide(seat, _) => housemate_move(edit game, roster, seat, edit rng)
+        :wash(machine) => run_machine(edit game, roster, machine)
         :over => panic("the game lasts until its last week ends")
       }
     }
 
-    end_week(edit input, your_view(game)) catch Left(left) {
+    end_week(edit input, your_view(game), roster) catch Left(left) {
       // After the last wash there's no game left to abandon, so leaving is the same as going on.
       if game.board.turn() != :over { fail left }
     }
   }
 
   standings = Seat.all.map(seat => game.standing(seat))
-  print(["", "=== The final count ==="] + report.final_lines(standings, game.board.dyes))
+  print(
+    ["", "=== The final count ==="] + report.final_lines(standings, game.board.dyes, roster, :you)
+  )
 }
 
 fn main() -> u8 {
   options = cli.read<Options>("red-sock") catch e { return cli.report(e) }
   seed = options.seed else Random.below(1_000_000)
-  play(seed) catch e {
+  play(seed, Roster.alone()) catch e {
     match e {
       Left(_) => Console.print("You leave your washing to its fate.")
       io.Error(reason) => return io.report(2, "red-sock: {reason}")

@@ -36,7 +36,7 @@ fn played_directly(seed: Int, asides: Str = "") -> Played {
       game.play(move)
     } else if game.board.turn() is :wash(machine) {
       wash = game.run_machine()
-      reports.push(report.wash_lines(game.view(:you), machine, wash).join("\n"))
+      reports.push(report.wash_lines(game.view(:you), Roster.alone(), machine, wash).join("\n"))
       if game.board.step % steps_per_week == 0 { input += asides + "\n" }
     }
   }
@@ -48,7 +48,8 @@ test "a whole game that's typed in goes as it does when it's played directly" wi
   set_time_limit(120s)
   seed = each(1, 2, 3)
   Played { game, input, reports } = played_directly(seed)
-  ending = report.final_lines(Seat.all.map(seat => game.standing(seat)), game.board.dyes).join("\n")
+  standings = Seat.all.map(seat => game.standing(seat))
+  ending = report.final_lines(standings, game.board.dyes, Roster.alone(), :you).join("\n")
   with_game(() => {
     outcome = run_command("--seed {seed}", input: input)
     expect outcome.exit_code == 0

@@ -1,8 +1,9 @@
 // What's printed when the machines have run: each wash, the week's tally and the final count.
-import ./board { Board, Machine, Seat }
+import ./board { Machine, Seat }
 import ./deck { Color, Garment }
 import ./dye { Dyes }
 import ./game { Standing }
+import ./roster { Roster }
 import ./shade { drops_text, look }
 import ./view { View }
 import ./wash { Wash, is_stained, total_drops }
@@ -11,12 +12,12 @@ fn owner(view: View, garment: Garment) -> Seat {
   view.owners[Int(garment)] else panic("everyone has seen a garment that was washed")
 }
 
-fn owned(view: View, garment: Garment) -> Text {
-  "{owner(view, garment).possessive} {garment.title}"
+fn owned(view: View, roster: Roster, garment: Garment) -> Text {
+  "{roster.possessive(owner(view, garment), view.seat)} {garment.title}"
 }
 
 // `view` is from after the wash, when its cards have been turned up.
-pub fn wash_lines(view: View, machine: Machine, wash: Wash) -> List<Text> {
+pub fn wash_lines(view: View, roster: Roster, machine: Machine, wash: Wash) -> List<Text> {
   if wash.load.is_empty() { return ["Machine {machine.letter} stands empty."] }
 
   var lines: List<Text> = ["Machine {machine.letter} runs {wash.temperature}. The door opens:"]
@@ -24,8 +25,8 @@ pub fn wash_lines(view: View, machine: Machine, wash: Wash) -> List<Text> {
     (before, after) = (total_drops(wash.before, garment), total_drops(wash.after, garment))
     drops = if before == 0 and after == 0 { "" } else { "{before} -> {after} drops" }
     lines.push(
-      "  {owned(view, garment).pad_end(25)}{look(wash.after, garment).pad_end(20)}"
-        + "{drops.pad_end(20)}{outcome(wash, garment)}"
+      "  {owned(view, roster, garment).pad_end(roster.name_width() + 20)}"
+        + "{look(wash.after, garment).pad_end(20)}{drops.pad_end(20)}{outcome(wash, garment)}"
     )
   }
 
@@ -33,11 +34,11 @@ pub fn wash_lines(view: View, machine: Machine, wash: Wash) -> List<Text> {
   for (color, culprit) in culprits {
     lost = drops_text(wash.lost(culprit, color))
     verb = if culprit == color.source { "bled" } else { "passed on" }
-    lines.push("  The culprit: {owned(view, culprit)}, which {verb} {lost} of {color}.")
+    lines.push("  The culprit: {owned(view, roster, culprit)}, which {verb} {lost} of {color}.")
   }
 
   if culprits.is_empty() { lines.push("  No new stains, and no culprit.") }
-  if complaint(view, wash) is some(words) { lines.push("  {words}") }
+  if complaint(view, roster, wash) is some(words) { lines.push("  {words}") }
   lines
 }
 
@@ -51,11 +52,11 @@ fn outcome(wash: Wash, garment: Garment) -> Text {
 }
 
 // The computer housemate with the best garment that was newly stained has something to say.
-fn complaint(view: View, wash: Wash) -> Text? {
+fn complaint(view: View, roster: Roster, wash: Wash) -> Text? {
   ruined = wash.load.filter(garment => {
     is_stained(wash.after, garment)
       and not is_stained(wash.before, garment)
-      and owner(view, garment) != :you
+      and not roster.is_person(owner(view, garment))
   })
 
   garment = try ruined.max_by(garment => garment.pile.points)
@@ -75,12 +76,16 @@ fn complaint(view: View, wash: Wash) -> Text? {
     }
   }
 
-  "{speaker.title}: \"{words}\""
+  "{roster.name(speaker)}: \"{words}\""
 }
 
 // Returns everyone's points and coins.
-pub fn score_line(board: Board) -> Text {
-  scores = Seat.all.map(seat => "{seat.title} {board.points[Int(seat)]} ({board.coins[Int(seat)]})")
+pub fn score_line(view: View, roster: Roster) -> Text {
+  scores = Seat.all.map(seat => {
+    (points, coins) = (view.board.points[Int(seat)], view.board.coins[Int(seat)])
+    "{roster.title(seat, view.seat)} {points} ({coins})"
+  })
+
   "Points (and coins): {scores.join(", ")}"
 }
 
@@ -94,37 +99,38 @@ pub fn dye_lines(dyes: Dyes) -> List<Text> {
 
 fn column(number: Int, width: Size) -> Text { "{number}".pad_start(width) }
 
-pub fn final_lines(standings: [Standing], dyes: Dyes) -> List<Text> {
+pub fn final_lines(standings: [Standing], dyes: Dyes, roster: Roster, viewer: Seat?) -> List<Text> {
   ranked = standings.sorted_by(standing => -standing.total())
-  var lines: List<Text> = ["         washes  wardrobe  coins  total"]
+  width = roster.name_width() + 2
+  var lines: List<Text> = ["  {" ".repeat(width)}washes  wardrobe  coins  total"]
   for standing in ranked {
     lines.push(
-      "  {standing.seat.title.pad_end(7)}{column(standing.washed, 6)}"
+      "  {roster.title(standing.seat, viewer).pad_end(width)}{column(standing.washed, 6)}"
         + "{column(standing.clean, 10)}{column(standing.coins, 7)}{column(standing.total(), 7)}"
     )
   }
 
   lines.push("")
   for standing in ranked {
-    if standing.wardrobe.has(:sock) { lines.push("It was {standing.seat.possessive} red sock.") }
+    whose = roster.possessive(standing.seat, viewer)
+    if standing.wardrobe.has(:sock) { lines.push("It was {whose} red sock.") }
   }
 
   for standing in ranked {
+    whose = roster.possessive(standing.seat, viewer)
     for garment in standing.wardrobe.filter(garment => is_stained(dyes, garment)) {
-      lines.push(
-        "  Stained for good: {standing.seat.possessive} {garment.title}, in {look(dyes, garment)}."
-      )
+      lines.push("  Stained for good: {whose} {garment.title}, in {look(dyes, garment)}.")
     }
   }
 
   winners = ranked.filter(standing => standing.total() == ranked[0].total())
-  lines + ["", verdict(winners.map(standing => standing.seat))]
+  lines + ["", verdict(winners.map(standing => standing.seat), roster, viewer)]
 }
 
-fn verdict(winners: [Seat]) -> Text {
+fn verdict(winners: [Seat], roster: Roster, viewer: Seat?) -> Text {
   match winners {
-    [:you] => "You win!"
-    [seat] => "{seat.title} wins."
-    else => "{winners.map(seat => seat.title).join(" and ")} share the win."
+    [seat] if seat == viewer => "You win!"
+    [seat] => "{roster.name(seat)} wins."
+    else => "{winners.map(seat => roster.title(seat, viewer)).join(" and ")} share the win."
   }
 }

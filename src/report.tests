@@ -1,4 +1,6 @@
-import ./board { steps_per_week }
+import ./board { Board, steps_per_week }
+
+const alone = Roster.alone()
 
 // A view in which Otis owns the dyed garments, Bea the linen and you the rest.
 fn after_washing(wash: Wash) -> View {
@@ -14,7 +16,7 @@ fn after_washing(wash: Wash) -> View {
   View { seat: :you, board: Board { dyes: wash.after }, hamper: [], cards: [], owners }
 }
 
-fn printed(wash: Wash) -> Text { wash_lines(after_washing(wash), :b, wash).join("\n") }
+fn printed(wash: Wash) -> Text { wash_lines(after_washing(wash), alone, :b, wash).join("\n") }
 
 test "a wash prints the colors and the culprit" {
   expect printed(Wash(Dyes.new(), [:shirt, :sock, :towel, :cape], :warm)) == """
@@ -53,14 +55,15 @@ test "a complaint blames the culprit, and nobody else" {
   wash = Wash(Dyes.new(), [:shirt, :towel, :sock], :warm)
   var view = after_washing(wash)
   view.board.step = steps_per_week
-  expect complaint(view, wash) == "Bea: \"I left a NOTE about the sock.\""
+  expect complaint(view, alone, wash) == "Bea: \"I left a NOTE about the sock.\""
 
   view.owners[Int(Garment.sock)] = :bea
-  expect complaint(view, wash) == "Bea: \"I meant to do that.\""
+  expect complaint(view, alone, wash) == "Bea: \"I meant to do that.\""
 }
 
 test "the score line has each housemate's own points and coins" {
-  expect score_line(Board { dyes: Dyes.new(), points: [9, 16, 0, 12], coins: [5, 3, 6, 0] })
+  board = Board { dyes: Dyes.new(), points: [9, 16, 0, 12], coins: [5, 3, 6, 0] }
+  expect score_line(View { seat: :you, board, hamper: [], cards: [], owners: [none; 24] }, alone)
     == "Points (and coins): You 9 (5), Bea 16 (3), Otis 0 (6), Priya 12 (0)"
 }
 
@@ -89,7 +92,7 @@ test "the highest total wins, and a tie is shared" {
     Standing { seat: :otis, wardrobe: [:sock], washed: 31, clean: 16, coins: 0 },
   ]
   dyes = Wash(Dyes.new(), [:sock, :towel], :hot).after
-  expect final_lines(standings, dyes).join("\n") == """
+  expect final_lines(standings, dyes, alone, :you).join("\n") == """
              washes  wardrobe  coins  total
       Bea        25        16      6     47
       Otis       31        16      0     47
@@ -100,6 +103,34 @@ test "the highest total wins, and a tie is shared" {
 
     Bea and Otis share the win.
     """
-  expect final_lines(standings[..2], dyes).last() == "Bea wins."
-  expect final_lines(standings[..1], dyes).last() == "You win!"
+  expect final_lines(standings[..2], dyes, alone, :you).last() == "Bea wins."
+  expect final_lines(standings[..1], dyes, alone, :you).last() == "You win!"
+}
+
+test "a long name widens a wash's columns, and a person doesn't complain" {
+  wash = Wash(Dyes.new(), [:sock, :bathrobe], :cold)
+  expect wash_lines(after_washing(wash), Roster.parse("Ann,Alexandria"), :b, wash).join("\n") == """
+    Machine B runs cold. The door opens:
+      Otis's red sock               bleeds              1500 -> 1200 drops  +1
+      Alexandria's fluffy bathrobe  bubblegum pink      0 -> 150 drops      STAINED
+      The culprit: Otis's red sock, which bled 300 drops of red.
+    """
+}
+
+test "a final count that everyone watches goes by their names" {
+  standings = [
+    Standing { seat: :you, wardrobe: [:sock], washed: 30, clean: 12, coins: 1 },
+    Standing { seat: :bea, wardrobe: [:tee], washed: 25, clean: 12, coins: 6 },
+  ]
+  roster = Roster.parse("Alexandria,q")
+  expect final_lines(standings, Dyes.new(), roster, none).join("\n") == """
+                  washes  wardrobe  coins  total
+      Alexandria      30        12      1     43
+      q               25        12      6     43
+
+    It was Alexandria's red sock.
+
+    Alexandria and q share the win.
+    """
+  expect final_lines(standings[..1], Dyes.new(), roster, none).last() == "Alexandria wins."
 }

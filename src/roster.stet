@@ -36,3 +36,18 @@ pub fn Roster.is_person(self, seat: Seat) -> Bool { seat == :you or Int(seat) < 
 pub fn Roster.name(self, seat: Seat) -> Text {
   if Int(seat) < @players.size { @players[Int(seat)] } else { seat.title }
 }
+
+// Returns a housemate's name as it's shown to the viewer, who is "You".
+pub fn Roster.title(self, seat: Seat, viewer: Seat?) -> Text {
+  if seat == viewer { "You" } else { @name(seat) }
+}
+
+pub fn Roster.possessive(self, seat: Seat, viewer: Seat?) -> Text {
+  if seat == viewer { "your" } else { "{@name(seat)}'s" }
+}
+
+// Returns the room that a column leaves for a name. Short names don't narrow it.
+pub fn Roster.name_width(self) -> Size {
+  Seat.all.map(seat => max(seat.title.size, @name(seat).size)).max()
+    else panic("there are four seats")
+}

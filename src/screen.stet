@@ -1,6 +1,7 @@
 // What's printed while you play: the machines, your hamper, your notes and everyone's moves.
 import ./board { Machine, Move, Seat, Task, inspect_price, machine_capacity, pull_price }
 import ./deck { Garment }
+import ./roster { Roster }
 import ./shade { drops_text, look }
 import ./tracking { Tracker }
 import ./view { View }
@@ -15,10 +16,11 @@ fn condition(view: View, garment: Garment) -> Text {
   if drops == 0 { look(dyes, garment) } else { "{look(dyes, garment)}, {drops_text(drops)}" }
 }
 
-fn card_text(view: View, number: Int) -> Text {
+fn card_text(view: View, roster: Roster, number: Int) -> Text {
   card = view.cards[number - 1]
-  garment = card.face else return "{card.owner.possessive}, face down"
-  "{card.owner.possessive} {garment.title} ({condition(view, garment)})"
+  whose = roster.possessive(card.owner, view.seat)
+  garment = card.face else return "{whose}, face down"
+  "{whose} {garment.title} ({condition(view, garment)})"
 }
 
 // Returns the odds on the three garments that are the greatest unseen danger in a machine.
@@ -38,21 +40,21 @@ fn warnings(view: View, machine: Machine) -> List<Text> {
     .map(((garment, chance)) => "{garment.title} {(100.0 * chance).to_fixed(0)}%")
 }
 
-fn machine_lines(view: View, machine: Machine) -> List<Text> {
+fn machine_lines(view: View, roster: Roster, machine: Machine) -> List<Text> {
   proved require view.board.turn() != :over
 
   setter = view.board.dial_setter(machine)
   dial = if view.board.dials[Int(machine)] is some(temperature) {
     "set to {temperature}"
   } else {
-    "{setter.possessive} dial"
+    "{roster.possessive(setter, view.seat)} dial"
   }
 
   count = view.cards.count(card => card.machine == machine)
   var lines: List<Text> = ["Machine {machine.letter}, {count} of {machine_capacity}, {dial}"]
   for at, card in view.cards {
     if card.machine == machine {
-      lines.push("{"#{at + 1}".pad_start(5)} {card_text(view, at + 1)}")
+      lines.push("{"#{at + 1}".pad_start(5)} {card_text(view, roster, at + 1)}")
     }
   }
 
@@ -67,10 +69,10 @@ fn garment_line(view: View, garment: Garment) -> Text {
 }
 
 // Returns the machines, and the hamper too while it's time to load them.
-pub fn table_lines(view: View) -> List<Text> {
+pub fn table_lines(view: View, roster: Roster) -> List<Text> {
   if view.board.turn() == :over { return ["All the washing is done."] }
 
-  var lines = Machine.all.flat_map(machine => machine_lines(view, machine))
+  var lines = Machine.all.flat_map(machine => machine_lines(view, roster, machine))
   if view.board.turn() is :decide(_, :load) {
     lines.push("Your hamper")
     for garment in view.hamper { lines.push(garment_line(view, garment)) }
@@ -94,19 +96,24 @@ pub fn prompt(view: View, task: Task) -> Text {
 }
 
 // Returns what the viewer knows of the deal, by the same tracking that the housemates use.
-pub fn note_lines(view: View) -> List<Text> {
+pub fn note_lines(view: View, roster: Roster) -> List<Text> {
+  suspects = Garment.all.map(garment => {
+    tracking.suspects(view, garment).map(seat => roster.title(seat, view.seat)).join(" or ")
+  })
+
+  width = suspects.map(names => max(names.size + 3, 23)).max() else panic("there are garments")
   var lines: List<Text> = ["Who could hold what"]
   for garment in Garment.all {
-    suspects = tracking.suspects(view, garment).map(seat => seat.title).join(" or ")
-    lines.push("  {garment.title.pad_end(18)}{suspects.pad_end(23)}{condition(view, garment)}")
+    names = suspects[Int(garment)].pad_end(width)
+    lines.push("  {garment.title.pad_end(18)}{names}{condition(view, garment)}")
   }
 
   lines
 }
 
 // Describes a move that was just made. `view` is from after it.
-pub fn announce(view: View, mover: Seat, move: Move) -> Text {
-  (who, s) = (mover.title, if mover == :you { "" } else { "s" })
+pub fn announce(view: View, roster: Roster, mover: Seat, move: Move) -> Text {
+  (who, s) = (roster.title(mover, view.seat), if mover == view.seat { "" } else { "s" })
   match move {
     :add(_, machine) => {
       what = if view.cards.last()?.face is some(garment) {
@@ -123,25 +130,26 @@ pub fn announce(view: View, mover: Seat, move: Move) -> Text {
     }
     :done => "{who} stand{s} back."
     :inspect(number) if mover == view.seat =>
-      "{who} pay{s} {inspect_price} to inspect #{number}. It's {card_text(view, number)}."
-    :inspect(number) =>
-      "{who} pay{s} {inspect_price} to inspect #{number}, one of {owner_word(view, number)}."
+      "{who} pay{s} {inspect_price} to inspect #{number}. It's {card_text(view, roster, number)}."
+    :inspect(number) => "{who} pay{s} {inspect_price} to inspect #{number}, one of {owner_word(view, roster, number)}."
     :pull(number) => "{who} pay{s} {pull_price} and pull{s} #{number} out."
   }
 }
 
-fn owner_word(view: View, number: Int) -> Str {
+fn owner_word(view: View, roster: Roster, number: Int) -> Text {
   owner = view.cards[number - 1].owner
-  if owner == :you { "yours" } else { owner.possessive }
+  if owner == view.seat { "yours" } else { roster.possessive(owner, view.seat) }
 }
 
 // The move that's announced names its garment, but the words don't give it away.
 pub proof fn announcing_tells_no_secret(
   view: View,
+  roster: Roster,
   mover: Seat,
   a: Garment,
   b: Garment,
   machine: Machine,
 ) {
-  claim announce(view, mover, :add(a, machine)) == announce(view, mover, :add(b, machine))
+  claim announce(view, roster, mover, :add(a, machine))
+    == announce(view, roster, mover, :add(b, machine))
 }

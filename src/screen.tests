@@ -2,6 +2,8 @@ import ./board { Board, steps_per_week }
 import ./dye { Dyes }
 import ./view { CardView }
 
+const alone = Roster.alone()
+
 // It's your second turn. You hold the hoodie, and you've inspected Bea's jeans.
 fn example_view() -> View {
   var owners: [Seat?; 24] = [none; 24]
@@ -25,7 +27,7 @@ fn example_view() -> View {
 }
 
 test "the table shows the faces that you know, and odds on the rest" {
-  expect table_lines(example_view()).join("\n") == """
+  expect table_lines(example_view(), alone).join("\n") == """
     Machine A, 2 of 5, your dial
        #1 your interview shirt (clean)
        #2 Bea's blue jeans (bleeds, 200 drops)
@@ -47,7 +49,7 @@ test "once the loading is over, the table shows the dials as they were set, and 
   var view = example_view()
   view.board.step = 14
   view.board.dials = [:hot, :cold, none]
-  expect table_lines(view).filter(line => not line.starts_with(" ")) == [
+  expect table_lines(view, alone).filter(line => not line.starts_with(" ")) == [
     "Machine A, 2 of 5, set to hot",
     "Machine B, 0 of 5, set to cold",
     "Machine C, 2 of 5, Otis's dial",
@@ -58,7 +60,7 @@ test "once the loading is over, the table shows the dials as they were set, and 
 test "the table shows the machines at every step of the four weeks, and none afterward" {
   step = each(0..=4 * steps_per_week)
   view = View { ..example_view(), board: Board { step, dyes: Dyes.new() }, cards: [] }
-  machine_count = table_lines(view).count(line => line.starts_with("Machine "))
+  machine_count = table_lines(view, alone).count(line => line.starts_with("Machine "))
   expect machine_count == if step < 4 * steps_per_week { 3 } else { 0 }
 }
 
@@ -77,7 +79,7 @@ test "the warnings are of the three worst garments that have 30 drops or more" {
 }
 
 test "the notes say who could still hold each garment" {
-  expect note_lines(example_view()).last_items(4) == [
+  expect note_lines(example_view(), alone).last_items(4) == [
     "  red sock          Otis or Priya          bleeds, 1500 drops",
     "  blue jeans        Bea                    bleeds, 200 drops",
     "  yellow scarf      Otis or Priya          bleeds, 120 drops",
@@ -87,13 +89,37 @@ test "the notes say who could still hold each garment" {
 
 test "a move is announced without what only its mover saw" {
   var view = example_view()
-  expect announce(view, :priya, :add(:sock, :c)) == "Priya puts something in machine C (#4)."
-  expect announce(view, :otis, :inspect(1)) == "Otis pays 1 to inspect #1, one of yours."
-  expect announce(view, :bea, :inspect(3)) == "Bea pays 1 to inspect #3, one of Otis's."
-  expect announce(view, :you, :inspect(2))
+  expect announce(view, alone, :priya, :add(:sock, :c)) == "Priya puts something in machine C (#4)."
+  expect announce(view, alone, :otis, :inspect(1)) == "Otis pays 1 to inspect #1, one of yours."
+  expect announce(view, alone, :bea, :inspect(3)) == "Bea pays 1 to inspect #3, one of Otis's."
+  expect announce(view, alone, :you, :inspect(2))
     == "You pay 1 to inspect #2. It's Bea's blue jeans (bleeds, 200 drops)."
-  expect announce(view, :otis, :pull(3)) == "Otis pays 2 and pulls #3 out."
+  expect announce(view, alone, :otis, :pull(3)) == "Otis pays 2 and pulls #3 out."
 
   view.board.step = 14
-  expect announce(view, :bea, :dial(:hot)) == "Bea sets machine B to hot."
+  expect announce(view, alone, :bea, :dial(:hot)) == "Bea sets machine B to hot."
+}
+
+test "the viewer is \"you\" in any seat, and everyone else is named" {
+  roster = Roster.parse("Ann,Raj")
+  var view = View { ..example_view(), seat: :bea }
+  view.cards[0].face = none
+  expect table_lines(view, roster).first_items(4) == [
+    "Machine A, 2 of 5, Ann's dial",
+    "   #1 Ann's, face down",
+    "   #2 your blue jeans (bleeds, 200 drops)",
+    "Machine B, 0 of 5, your dial",
+  ]
+  expect announce(view, roster, :you, :inspect(2)) == "Ann pays 1 to inspect #2, one of yours."
+  expect announce(view, roster, :otis, :inspect(1)) == "Otis pays 1 to inspect #1, one of Ann's."
+  expect announce(view, roster, :bea, :done) == "You stand back."
+}
+
+test "long names widen the notes" {
+  roster = Roster.parse("Ann,Raj,Alexandria,Wilhelmina")
+  expect note_lines(example_view(), roster).last_items(3) == [
+    "  blue jeans        Raj                               bleeds, 200 drops",
+    "  yellow scarf      Alexandria or Wilhelmina          bleeds, 120 drops",
+    "  faded hoodie      You                               colorfast",
+  ]
 }
