@@ -19,6 +19,7 @@ pub type Game {
   is_in_hamper: [Bool; garment_count],
   cards: List<Card>,
   seen: [[Bool; 4]; garment_count],  // for each garment, the seats that have ever seen its face
+  is_washed: [Bool; garment_count],  // whether a wash has ever turned it face up
   rng: random.Rng,
 }
   // No garment ever changes hands.
@@ -78,12 +79,15 @@ pub fn Game.new(seed: Int) -> Game {
     result.has_seen(seat, garment) == (result.owner(garment) == seat)
   }
 
+  claim every garment: Garment { not result.is_washed[Int(garment)] }
+
   var rng = random.new(seed)
   owners = dealer.deal(edit rng)
   is_in_hamper = dealer.fill_hampers(owners, Dyes.new(), edit rng)
   var seen = [[false; 4]; garment_count]
   for at in 0..garment_count { seen[at] = only(owners[at]) }
-  Game { board: Board { dyes: Dyes.new() }, owners, is_in_hamper, cards: [], seen, rng }
+  is_washed = [false; garment_count]
+  Game { board: Board { dyes: Dyes.new() }, owners, is_in_hamper, cards: [], seen, is_washed, rng }
 }
 
 // Returns a flag for each seat, with just this one's set.
@@ -181,6 +185,35 @@ pub proof fn secrets_dont_show(a: Game, b: Game, seat: Seat) {
 
   prove every at in 0..a.cards.size { a.view(seat).cards[at] == b.view(seat).cards[at] }
   prove every at in 0..garment_count { a.view(seat).owners[at] == b.view(seat).owners[at] }
+}
+
+// Returns what everyone knows: the backs of the cards, and whose garments have been washed.
+pub fn Game.public_view(self) -> View {
+  claim result.seat is none and result.board == @board and result.hamper.is_empty()
+  claim every at in 0..garment_count {
+    result.owners[at] == if @is_washed[at] { some(@owners[at]) } else { none }
+  }
+
+  claim result.cards.size == @cards.size and every at, card in @cards {
+    result.cards[at].owner == @owners[Int(card.garment)]
+      and result.cards[at].machine == card.machine
+      and result.cards[at].pulled_after == card.pulled_after
+      and result.cards[at].face is none
+  }
+
+  var owners: [Seat?; garment_count] = [none; garment_count]
+  for at in 0..garment_count {
+    if @is_washed[at] { owners[at] = @owners[at] }
+  }
+
+  cards = @cards.map(card => CardView {
+    owner: @owner(card.garment),
+    machine: card.machine,
+    face: none,
+    pulled_after: card.pulled_after,
+  })
+
+  View { seat: none, board: @board, hamper: [], cards, owners }
 }
 
 fn Game.load(self, machine: Machine) -> List<Garment> {
@@ -317,6 +350,9 @@ pub fn Game.play(edit self, move: Move) {
   // Only a wash moves dye or scores points.
   claim @board.dyes == old @board.dyes and @board.points == old @board.points
 
+  // No move makes a garment public, however many have inspected it.
+  claim @is_washed == old @is_washed
+
   // Nobody plays another's garment.
   claim if succeeds and move is :add(garment, _) {
     (old @board).turn() is :decide(seat, _) and @owner(garment) == seat
@@ -448,6 +484,14 @@ fn turn_face_up(edit seen: [[Bool; 4]; garment_count], load: [Garment]) {
   for garment in load { seen[Int(garment)] = [true; 4] }
 }
 
+fn mark_washed(edit is_washed: [Bool; garment_count], load: [Garment]) {
+  claim every garment: Garment {
+    is_washed[Int(garment)] == ((old is_washed)[Int(garment)] or load.has(garment))
+  }
+
+  for garment in load { is_washed[Int(garment)] = true }
+}
+
 fn score(edit points: [Int; 4], owners: [Seat; garment_count], wash: Wash) {
   claim every seat: Seat {
     points[Int(seat)]
@@ -531,6 +575,10 @@ pub fn Game.run_machine(edit self) -> Wash {
     @has_seen(seat, garment) == ((old self).has_seen(seat, garment) or result.load.has(garment))
   }
 
+  claim every garment: Garment {
+    @is_washed[Int(garment)] == ((old @is_washed)[Int(garment)] or result.load.has(garment))
+  }
+
   claim every at, card in @cards {
     card.garment == (old @cards)[at].garment
       and card.is_seen_by == (old @cards)[at].is_seen_by
@@ -543,6 +591,7 @@ pub fn Game.run_machine(edit self) -> Wash {
   @board.dyes = wash.after
   score(edit @board.points, @owners, wash)
   turn_face_up(edit @seen, wash.load)
+  mark_washed(edit @is_washed, wash.load)
   for edit card in @cards {
     if card.machine == machine { card.machine = none }
   }

@@ -107,6 +107,19 @@ test "a card is face down to all but its owner and whoever inspected it" {
   expect game.view(:bea).owners[Int(third)] is none
 }
 
+test "a card that everyone has inspected isn't public until it's washed" {
+  var game = after_one_round()
+  game.play(:add(game.hamper(:you)[0], :b))
+  for seat in [Seat.bea, :otis, :priya] {
+    game.play(:inspect(1))
+    game.play(:add(game.hamper(seat)[0], :b))
+  }
+
+  expect game.cards[0].is_seen_by == [true; 4]
+  expect game.public_view().cards.all(card => card.face is none)
+  expect game.public_view().owners.all(owner => owner is none)
+}
+
 test "a wash hands back its own load, and leaves the other machines alone" (seed: Int) {
   var game = Game(seed), rng = random.new(seed)
   while game.board.turn() != :over {

@@ -64,7 +64,7 @@ fn value(view: View, guess: Guess, load: [Garment], temperature: Temperature) ->
   load.sum(garment => {
     kept = kept_points(wash.after, garment) - kept_points(wash.before, garment)
     gain = F64(wash.points(garment) + kept)
-    if guess.owners[Int(garment)] == view.seat { gain } else { -spite(view.seat) * gain }
+    if guess.owners[Int(garment)] == view.seat { gain } else { -spite(view.viewer()) * gain }
   })
 }
 
@@ -154,7 +154,8 @@ fn decide(view: View, guesses: [Guess], machine: Machine, plans: [Plan]) -> Move
   for at, card in view.cards {
     if card.machine != machine or card.face is not none { continue }
 
-    worth = worth_knowing(view, guesses, at + 1, plans) - F64(inspect_price) + curiosity(view.seat)
+    worth =
+      worth_knowing(view, guesses, at + 1, plans) - F64(inspect_price) + curiosity(view.viewer())
     if worth > to_beat { (move, to_beat) = (:inspect(at + 1), worth) }
   }
 

@@ -58,6 +58,8 @@ fn machine_lines(view: View, roster: Roster, machine: Machine) -> List<Text> {
     }
   }
 
+  if view.seat is none { return lines }
+
   odds = warnings(view, machine)
   if not odds.is_empty() { lines.push("      could hide: {odds.join(", ")}") }
   lines
@@ -68,12 +70,12 @@ fn garment_line(view: View, garment: Garment) -> Text {
   "  {garment.title.pad_end(18)}{points.pad_end(10)}soak {garment.pile.soak}  {condition(view, garment)}"
 }
 
-// Returns the machines, and the hamper too while it's time to load them.
+// Returns the machines, and the viewer's hamper too while it's time to load them.
 pub fn table_lines(view: View, roster: Roster) -> List<Text> {
   if view.board.turn() == :over { return ["All the washing is done."] }
 
   var lines = Machine.all.flat_map(machine => machine_lines(view, roster, machine))
-  if view.board.turn() is :decide(_, :load) {
+  if view.seat is not none and view.board.turn() is :decide(_, :load) {
     lines.push("Your hamper")
     for garment in view.hamper { lines.push(garment_line(view, garment)) }
   }

@@ -123,3 +123,14 @@ test "long names widen the notes" {
     "  faded hoodie      You                               colorfast",
   ]
 }
+
+test "the public table has no hamper and no odds" {
+  cards: List<CardView> = [CardView { owner: :you, machine: :a, face: none }]
+  view = View { ..example_view(), seat: none, hamper: [], cards, owners: [none; 24] }
+  expect table_lines(view, Roster.parse("Ann,Raj")).join("\n") == """
+    Machine A, 1 of 5, Ann's dial
+       #1 Ann's, face down
+    Machine B, 0 of 5, Raj's dial
+    Machine C, 0 of 5, Otis's dial
+    """
+}

@@ -1,4 +1,5 @@
-// What one housemate can see of a game. The computer housemates and the screen get only this.
+// What one housemate can see of a game, or what everyone can. The computer housemates and the
+// screen get only this.
 import ./board { Board, Machine, Seat, machine_capacity }
 import ./deck { Garment, garment_count }
 
@@ -8,7 +9,7 @@ import ./deck { Garment, garment_count }
 pub data CardView { owner: Seat, machine: Machine?, face: Garment?, pulled_after: Size? = none }
 
 pub data View {
-  seat: Seat,
+  seat: Seat?,  // none in the public view
   board: Board,
   hamper: List<Garment>,
   cards: List<CardView>,
@@ -19,4 +20,6 @@ pub fn View.has_room(self, machine: Machine) -> Bool {
   @cards.count(card => card.machine == machine) < machine_capacity
 }
 
-pub fn View.coins(self) -> Int { @board.coins[Int(@seat)] }
+pub fn View.viewer(self) -> Seat { @seat else panic("nobody plays from the public view") }
+
+pub fn View.coins(self) -> Int { @board.coins[Int(@viewer())] }
