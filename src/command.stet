@@ -2,7 +2,7 @@
 import ./board { Machine, Move }
 import ./deck { Garment, Temperature }
 
-pub type Command = play(Move) | look | notes | rules | help | quit
+pub type Command = play(Move) | go | look | notes | rules | help | quit
 
 pub const help = """
   towel b       add a garment to a machine, by the last word of its name
@@ -25,6 +25,7 @@ pub fn parse(line: Str) -> Command? {
   words = lower.words().list()
   match words {
     [] | ["done"] => :play(:done)
+    ["go"] => :go
     ["look"] => :look
     ["notes"] => :notes
     ["rules"] => :rules

@@ -5,15 +5,25 @@ import ./board {
 import ./deck { Color, Temperature }
 import ./dye { drain_shares }
 import ./game { Refusal }
+import ./roster { Roster }
 import ./wash { stain_drops }
 
-pub const welcome = """
-  SOMEBODY'S RED SOCK
+pub fn welcome(roster: Roster) -> Text {
+  others = "{roster.name(:bea)}, {roster.name(:otis)} and {roster.name(:priya)}"
+  house = if roster.is_shared() {
+    "{roster.name(:you)}, {others} share three washing machines"
+  } else {
+    "You share three washing machines with {others}"
+  }
 
-  You share three washing machines with Bea, Otis and Priya, to save money.
-  Clean clothes score. Hot washes score more, and make dye run. One of you
-  has a red sock. Type "rules" to learn more, or "help" for the commands.
   """
+    SOMEBODY'S RED SOCK
+
+    {house}, to save money.
+    Clean clothes score. Hot washes score more, and make dye run. One of you
+    has a red sock. Type "rules" to learn more, or "help" for the commands.
+    """
+}
 
 pub fn rules() -> Text {
   dials = Temperature.all.map(

@@ -1,12 +1,12 @@
-// red-sock [--seed N]
+// red-sock [--seed N] [--players NAMES]
 //
-// Runs a game between you and three computer housemates. This is the only module that reads or
+// Runs a game between one to four people and the computer. This is the only module that reads or
 // prints, and the only one that holds a Game: the housemates and the screen are handed views.
 import cli
 import io
 import random
 import ./board { Machine, Move, Seat, Task, steps_per_week, weeks }
-import ./command
+import ./command { Command }
 import ./game { Game }
 import ./guide
 import ./housemate
@@ -17,23 +17,32 @@ import ./shade
 import ./view { View }
 
 // A face-down card game at a shared laundry.
+//
+// Friends can share the keyboard. Each types "go" to open their turn, and the
+// screen is wiped when it ends. The computer plays any seats that are left.
 data Options {
-  seed: Int?,  // replay the deal with this number
+  seed: Int?,      // replay the deal with this number
+  players: Text?,  // two to four people, as in Ann,Raj, of 1 to 10 letters each
 }
 
-Options is cli.Cli { seed as "--seed N" }
+Options is cli.Cli { seed as "--seed N", players as "--players NAMES" }
 
-// The player quit, or the input ended.
+fn Options.roster(self) -> Roster {
+  if @players is some(list) { Roster.parse(list) } else { Roster.alone() }
+}
+
+// A player quit, or the input ended.
 type Left {}
 
-// Any view that could reach the screen is yours. Another's is only made to choose their move.
-claim never uses Game.view except [your_view, housemate_choice]
+// A view reaches the screen only by `view_for`. Any other is only made to choose a move.
+claim never uses Game.view except [view_for, housemate_choice]
 claim never uses housemate.choose except [housemate_choice]
 
-fn your_view(game: Game) -> View {
-  claim result == game.view(:you)
+// With no viewer, everyone is watching.
+fn view_for(game: Game, viewer: Seat?) -> View {
+  claim result == if viewer is some(seat) { game.view(seat) } else { game.public_view() }
 
-  game.view(:you)
+  if viewer is some(seat) { game.view(seat) } else { game.public_view() }
 }
 
 fn housemate_choice(game: Game, edit rng: random.Rng) -> Move uses nothing {
@@ -57,69 +66,139 @@ fn print(lines: [Text]) {
   }
 }
 
-// Prompts until the player names a move, and answers their other commands meanwhile.
-fn ask(edit input: io.Reader, view: View, roster: Roster, prompt: Str) -> Move {
-  loop {
-    Console.print(prompt)
-    line = input.read_line() else fail Left {}
-    match command.parse(line.utf8_lossy()) {
-      some(:play(move)) => return move
-      some(:look) => print(screen.table_lines(view, roster) + [report.score_line(view, roster)])
-      some(:notes) => print(screen.note_lines(view, roster))
-      some(:rules) => Console.print(guide.rules())
-      some(:help) => Console.print(command.help)
-      some(:quit) => fail Left {}
-      none => Console.print("I didn't follow that. Type \"help\" for the commands.")
-    }
+// Moves the cursor home, clears the screen and then clears the scrollback. It has to be that order,
+// since some terminals clear the screen by scrolling it away.
+const clear_terminal = "\u{1b}[H\u{1b}[2J\u{1b}[3J"
+
+fn wipe() {
+  Console.print(if Terminal.is_terminal(:output) { clear_terminal } else { "--- screen wiped ---" })
+}
+
+// Returns none for a line that isn't understood.
+fn read_command(edit input: io.Reader, prompt: Str) -> Command? {
+  Console.print(prompt)
+  line = input.read_line() else fail Left {}
+  command.parse(line.utf8_lossy())
+}
+
+// Answers a line that isn't what the prompt was waiting for.
+fn answer(typed: Command?, view: View, roster: Roster) {
+  match typed {
+    some(:play(_)) => Console.print(guide.explain(:wrong_time))
+    some(:look) => print(screen.table_lines(view, roster) + [report.score_line(view, roster)])
+    some(:notes) => print(screen.note_lines(view, roster))
+    some(:rules) => Console.print(guide.rules())
+    some(:help) => Console.print(command.help)
+    some(:quit) => fail Left {}
+    some(:go) | none => Console.print("I didn't follow that. Type \"help\" for the commands.")
   }
 }
 
-fn your_turn(edit game: Game, edit input: io.Reader, roster: Roster, task: Task) {
+// Prompts until the player names a move, and answers their other commands meanwhile.
+fn ask(edit input: io.Reader, view: View, roster: Roster, prompt: Str) -> Move {
+  loop {
+    typed = read_command(edit input, prompt)
+    if typed is some(:play(move)) { return move }
+    answer(typed, view, roster)
+  }
+}
+
+fn wait_for(wanted: Command, edit input: io.Reader, view: View, roster: Roster, prompt: Str) {
+  loop {
+    typed = read_command(edit input, prompt)
+    if typed == wanted { return }
+    answer(typed, view, roster)
+  }
+}
+
+fn your_turn(edit game: Game, edit input: io.Reader, roster: Roster, seat: Seat, task: Task) {
   claim game.board.step == old game.board.step + Int(succeeds)
 
-  print([""] + screen.table_lines(your_view(game), roster))
+  print([""] + screen.table_lines(view_for(game, seat), roster))
   step = game.board.step
   while game.board.step == step {
     invariant step <= game.board.step <= step + 1
 
-    view = your_view(game)
+    view = view_for(game, seat)
     move = ask(edit input, view, roster, screen.prompt(view, task))
     game.play(move) catch refusal {
       Console.print(guide.explain(refusal))
       continue
     }
 
-    print([screen.announce(your_view(game), roster, :you, move)])
+    print([screen.announce(view_for(game, seat), roster, seat, move)])
   }
 }
 
-fn housemate_move(edit game: Game, roster: Roster, seat: Seat, edit rng: random.Rng) uses Console {
+// The move is announced only if one person has the screen.
+fn housemate_move(edit game: Game, roster: Roster, viewer: Seat?, seat: Seat, edit rng: random.Rng)
+    uses Console {
   // The move that's made is the one that the housemate chose.
   claim before Game.play(_, made) { last housemate_choice returned chosen and made == chosen }
 
-  // The move may name a face-down card, so all that's printed is its announcement in your view.
+  // The move may name a face-down card, so all that's printed is its announcement to the viewer.
   claim Console.line never called
   claim before Console.print(line) {
-    any screen.announce(seen, _, _, _) returned words { seen.seat == :you and line == words }
+    any screen.announce(seen, _, _, _) returned words { seen.seat == viewer and line == words }
   }
 
   move = housemate_choice(game, edit rng)
   game.play(move) catch refusal { panic("{seat.title} made an illegal move: {refusal}") }
-  Console.print(screen.announce(your_view(game), roster, seat, move))
+  if viewer is not none {
+    Console.print(screen.announce(view_for(game, viewer), roster, seat, move))
+  }
+}
+
+fn hand_over(game: Game, edit input: io.Reader, roster: Roster, seat: Seat) {
+  prompt = "> Pass the keyboard to {roster.name(seat)}, who types \"go\"."
+  wait_for(:go, edit input, view_for(game, none), roster, prompt)
+}
+
+// Plays on with this person at the screen, for as long as they're the next person to play this
+// week.
+fn keep_keyboard(
+  edit game: Game,
+  edit input: io.Reader,
+  roster: Roster,
+  seat: Seat,
+  edit rng: random.Rng,
+) {
+  while game.board.turn() is :decide(mover, task) and roster.next_person(game.board) == seat {
+    if mover == seat {
+      your_turn(edit game, edit input, roster, seat, task)
+    } else {
+      housemate_move(edit game, roster, seat, mover, edit rng)
+    }
+  }
+}
+
+// Gives a person the screen to themselves, from their "go" until it's wiped.
+fn private_turns(
+  edit game: Game,
+  edit input: io.Reader,
+  roster: Roster,
+  seat: Seat,
+  edit rng: random.Rng,
+) {
+  hand_over(game, edit input, roster, seat)
+  keep_keyboard(edit game, edit input, roster, seat, edit rng) catch ending {
+    wipe()
+    fail ending
+  }
+
+  wipe()
 }
 
 fn run_machine(edit game: Game, roster: Roster, machine: Machine) {
   wash = game.run_machine()
-  print([""] + report.wash_lines(your_view(game), roster, machine, wash))
+  print([""] + report.wash_lines(view_for(game, roster.watcher()), roster, machine, wash))
 }
 
 // Prints the tally and waits, so that the washes don't scroll away unread.
 fn end_week(edit input: io.Reader, view: View, roster: Roster) {
   print(["", "Where the dye is"] + report.dye_lines(view.board.dyes))
   print([report.score_line(view, roster)])
-  while ask(edit input, view, roster, "> Enter to go on.") != :done {
-    Console.print(guide.explain(:wrong_time))
-  }
+  wait_for(:play(:done), edit input, view, roster, "> Enter to go on.")
 }
 
 fn play(seed: Int, roster: Roster) {
@@ -131,7 +210,7 @@ fn play(seed: Int, roster: Roster) {
   claim if fails { Game.standing never called }
 
   var game = Game(seed), rng = random.stream(seed, 1), input = io.stdin()
-  Console.print(guide.welcome)
+  Console.print(guide.welcome(roster))
   for week in 1..=weeks {
     invariant game.board.step == (week - 1) * steps_per_week
     invariant Game.run_machine.calls.size == 3 * (week - 1)
@@ -142,14 +221,17 @@ fn play(seed: Int, roster: Roster) {
       invariant Game.run_machine.calls.size == game.board.washes_run()
 
       match game.board.turn() {
-        :decide(:you, task) => your_turn(edit game, edit input, roster, task)
-        :decide(seat, _) => housemate_move(edit game, roster, seat, edit rng)
+        :decide(seat, _) if not roster.is_person(seat) =>
+          housemate_move(edit game, roster, roster.watcher(), seat, edit rng)
+        :decide(seat, _) if roster.is_shared() =>
+          private_turns(edit game, edit input, roster, seat, edit rng)
+        :decide(seat, task) => your_turn(edit game, edit input, roster, seat, task)
         :wash(machine) => run_machine(edit game, roster, machine)
         :over => panic("the game lasts until its last week ends")
       }
     }
 
-    end_week(edit input, your_view(game), roster) catch Left(left) {
+    end_week(edit input, view_for(game, roster.watcher()), roster) catch Left(left) {
       // After the last wash there's no game left to abandon, so leaving is the same as going on.
       if game.board.turn() != :over { fail left }
     }
@@ -157,20 +239,26 @@ fn play(seed: Int, roster: Roster) {
 
   standings = Seat.all.map(seat => game.standing(seat))
   print(
-    ["", "=== The final count ==="] + report.final_lines(standings, game.board.dyes, roster, :you)
+    ["", "=== The final count ==="]
+      + report.final_lines(standings, game.board.dyes, roster, roster.watcher())
   )
 }
 
 fn main() -> u8 {
   options = cli.read<Options>("red-sock") catch e { return cli.report(e) }
+  roster = options.roster() catch problem {
+    return cli.report(cli.invalid("red-sock", "--players {problem.message}"))
+  }
+
   seed = options.seed else Random.below(1_000_000)
-  play(seed, Roster.alone()) catch e {
+  play(seed, roster) catch e {
     match e {
       Left(_) => Console.print("You leave your washing to its fate.")
       io.Error(reason) => return io.report(2, "red-sock: {reason}")
     }
   }
 
-  Console.print("To play this deal again: --seed {seed}")
+  players = if options.players is some(list) { " --players {list}" } else { "" }
+  Console.print("To play this deal again: --seed {seed}{players}")
   0
 }

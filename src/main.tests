@@ -1,5 +1,6 @@
 // These tests run the real main on a simulated machine.
-import server/scenarios { run_command, start_command }
+import extra/tui
+import server/scenarios { HostProcess, becomes_true, run_command, start_command }
 import ./deck { Garment }
 
 fn with_game(scene: fn()) { scenarios.run(main, autostart: false, scene) }
@@ -112,7 +113,8 @@ test "no line names another's garment, unless you paid to see it or it's washed"
   Played { game, input, .. } = played_directly(seed, asides: "look\nnotes\n")
   with_game(() => {
     output = run_command("--seed {seed}", input: input).stdout
-    (during, some(_)) = output.trim_prefix(guide.welcome).cut_text("=== The final count ===")
+    (during, some(_)) = output.trim_prefix(guide.welcome(Roster.alone()))
+        .cut_text("=== The final count ===")
       else panic("the game didn't end")
     var onlooker = Onlooker(game)
     for line in during.lines() { onlooker.read(line) }
@@ -340,4 +342,183 @@ test "NO_COLOR turns the color off" with scenarios {
 
 test "a seed that isn't a number is refused" with scenarios {
   with_game(() => { expect run_command("--seed pink").exit_code == 2 })
+}
+
+// The rest are games between friends at one keyboard.
+
+const wiped = "--- screen wiped ---\n"
+
+fn handover(name: Str) -> Text { "> Pass the keyboard to {name}, who types \"go\".\n" }
+
+fn goodbye_to(players: Str) -> Text {
+  "You leave your washing to its fate.\nTo play this deal again: --seed 7 --players {players}\n"
+}
+
+// `lines` has commas between the lines that are typed.
+fn friends_output(players: Str, lines: Str, seed: Int = 7) -> Text {
+  input = lines.replace(", ", "\n") + "\n"
+  outcome = run_command("--seed={seed} --players {players}", input: input)
+  expect outcome.exit_code == 0 and outcome.stderr == ""
+  outcome.stdout
+}
+
+test "a bad list of players is refused, and nothing else is printed" with scenarios {
+  with_game(() => {
+    for (players, why) in [
+      ("Ann", "two to four"),
+      ("A,B,C,D,E", "two to four"),
+      ("''", "two to four"),
+      ("Ann,ann", "twice"),
+      ("Ann,", "1 to 10 letters"),
+      ("Ann,R2", "1 to 10 letters"),
+      ("Ann,Christopher", "1 to 10 letters"),
+      ("You,Raj", "\"you\""),
+      ("otis,Raj", "computer housemate"),
+    ] {
+      outcome = run_command("--seed 7 --players {players}")
+      expect outcome.exit_code == 2 and outcome.stdout == "" and outcome.stderr.contains(why)
+    }
+  })
+}
+
+test "the welcome names all four housemates, and the first is asked for go" with scenarios {
+  with_game(() => {
+    for (players, house) in [
+      ("Ann,Bea", "Ann, Bea, Otis and Priya"),
+      ("Bea,Ann", "Bea, Ann, Otis and Priya"),
+      ("Priya,Otis,Bea,Ann", "Priya, Otis, Bea and Ann"),
+      ("Alexandria,q", "Alexandria, q, Otis and Priya"),
+    ] {
+      output = friends_output(players, "quit")
+      expect output.contains("\n{house} share three washing machines, to save money.\n")
+      expect output.ends_with("of 4 ===\n" + handover(players.cut(',').0) + goodbye_to(players))
+    }
+  })
+}
+
+test "each friend has the screen to themselves, from go to the wipe" with scenarios {
+  with_game(() => {
+    output = friends_output("Ann,Raj", "go, towel a, go, inspect 1, sock b, go, quit")
+    [anns, rajs, anns_again, ending] = output.split_text(wiped).list() else panic("not three wipes")
+    expect anns.ends_with("You put your hotel towel in machine A (#1).\n")
+    expect rajs.starts_with(handover("Raj"))
+    expect rajs.contains("#1 Ann's, face down\n") and rajs.contains("Machine B, 0 of 5, your dial")
+    expect rajs.contains("\n  red sock  ")
+    expect rajs.contains("You pay 1 to inspect #1. It's Ann's hotel towel (clean).\n")
+    expect anns_again.starts_with(handover("Ann"))
+    expect anns_again.ends_with("(6 coins)\n")
+    expect ending == goodbye_to("Ann,Raj")
+  })
+}
+
+test "only go opens a turn, and until then every card is face down" with scenarios {
+  with_game(() => {
+    output = friends_output("Ann,Raj", "go, towel a, , inspect 1, look, notes, quit")
+    [_, enter, inspect, look, notes, quit] =
+      output.split_text(handover("Raj")).list() else panic("Raj wasn't asked five times")
+    expect enter == "It isn't the time for that.\n" and inspect == enter
+    expect look == """
+      Machine A, 1 of 5, Ann's dial
+         #1 Ann's, face down
+      Machine B, 0 of 5, Raj's dial
+      Machine C, 0 of 5, Otis's dial
+      Points (and coins): Ann 0 (6), Raj 0 (6), Otis 0 (6), Priya 0 (6)
+
+      """
+    expect notes.count("  Ann or Raj or Otis or Priya  ") == Garment.all.size
+    expect quit == goodbye_to("Ann,Raj") and output.count(wiped) == 1
+  })
+}
+
+test "a handover answers rules, help and nonsense, and go means nothing elsewhere" with scenarios {
+  with_game(() => {
+    unclear = "I didn't follow that. Type \"help\" for the commands.\n"
+    output = friends_output("Ann,Raj", "rules, help, go on, GO, go")
+    expect output.contains(
+      ["", "{guide.rules()}\n", "{command.help}\n", unclear, "\nMachine A"].join(handover("Ann"))
+    )
+    expect output.contains("(6 coins)\n{unclear}")
+    expect output_of("go\n").contains("(6 coins)\n{unclear}")
+    expect friends_output(four_friends, "{friends_week(1)}, go").contains("go on.\n{unclear}")
+  })
+}
+
+const four_friends = "Ann,Raj,Kim,Lou"
+
+const friends_moves: List<Text> = [
+  "towel a, sock b, trousers c, shirt c, smock a, raincoat b, swimsuit b, blanket c, "
+    + "mittens a, blouse a, hoodie a, cardigan c, hot, hot, cold",
+  "sock a, trousers b, shirt b, dress c, raincoat a, sheet b, blanket b, towel c, "
+    + "blouse b, hoodie a, cape c, smock c, hot, cold, hot",
+  "trousers b, shirt c, dress c, blouse b, sheet b, blanket a, towel c, tee b, "
+    + "swimsuit b, boxers a, smock c, sock c, cold, cold, hot",
+  "jeans c, dress b, blouse a, polo a, shirt a, smock b, bathrobe a, vest a, "
+    + "blanket b, mittens b, tee c, swimsuit b, cold, hot, cold",
+]
+
+// Returns what the four friends type in a week, up to its pause.
+fn friends_week(week: Int) -> Text {
+  "go, " + "{friends_moves[week - 1]}, done, done, done, done".replace(", ", ", go, ")
+}
+
+test "four friends play a whole game, and go by name in what they all watch" with scenarios {
+  with_game(() => {
+    lines = [1, 2, 3, 4].map(week => friends_week(week)).join(", , ")
+    output = friends_output(four_friends, "{lines}, ")
+    expect output.count("> Pass the keyboard") == 76 and output.count(wiped) == 76
+    expect output.contains(
+      "  The culprit: Lou's blue jeans, which bled 40 drops of blue.\n\nWhere the dye is\n"
+    )
+    expect not output.contains(": \"")  // Nobody complains.
+
+    (_, some(count)) = output.cut_text("coins  total\n") else panic("the game didn't end")
+    totals = count.lines()[..4].map(line => line.words().list()).map(row => "{row[0]} {row[4]}")
+    expect totals == ["Ann 101", "Lou 74", "Raj 69", "Kim 67"]
+    expect count.contains("\nIt was Raj's red sock.\n")
+    expect count.ends_with(
+      "\nAnn wins.\nTo play this deal again: --seed 7 --players {four_friends}\n"
+    )
+    expect friends_output(four_friends, "{lines}, quit") == output
+    expect friends_output(four_friends, lines) == output
+  })
+}
+
+test "at the pause, notes and look go by the washes alone" with scenarios {
+  with_game(() => {
+    output = friends_output(four_friends, "{friends_week(1)}, notes, look, quit")
+    [_, notes, look, quit] =
+      output.split_text("> Enter to go on.\n").list() else panic("the pause didn't ask three times")
+    expect notes.contains("  red sock          Raj  ")
+    expect notes.contains("  summer dress      Ann  ")
+    expect notes.contains("  yellow scarf      Ann or Lou  ")
+    expect look.starts_with("Machine A, 0 of 5, Raj's dial\n") and not look.contains("hamper")
+    expect quit == goodbye_to(four_friends)
+  })
+}
+
+// Returns all that can be read on the terminal, by scrolling back too.
+fn readable(process: HostProcess) -> Text {
+  var pane = tui.Pane.new(80, 10, 1000)
+  _ = pane.push(process.terminal_output().bytes)
+  List.filled_by(pane.scrollback_size() + 1, back => pane.frame(back).text()).join("\n")
+}
+
+test "a terminal's screen and scrollback are cleared, with or without color" with scenarios {
+  with_game(() => {
+    process =
+      start_command("{each("", "NO_COLOR=1")} --seed 7 --players Ann,Raj", has_terminal: true)
+    process.type_text("go\nrules\n")
+    expect becomes_true(1m, () => readable(process).contains("The odds."))
+    expect readable(process).contains("woolly mittens")
+
+    process.type_text("towel a\n")
+    expect becomes_true(1m, () => readable(process).contains("keyboard to Raj"))
+    expect readable(process).trim() == handover("Raj").trim()
+
+    process.type_text("go\ninspect 1\nsock b\ngo\nquit\n")
+    expect process.wait_for_exit(1m) == 0
+    expect readable(process).trim() == goodbye_to("Ann,Raj").trim()
+    expect process.terminal_output().count("\u{1b}[2J\u{1b}[3J") == 3
+    expect not process.terminal_output().contains("screen wiped")
+  })
 }

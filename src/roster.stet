@@ -1,5 +1,5 @@
 // Who sits in each seat, a person or the computer, and what they're called.
-import ./board { Seat }
+import ./board { Board, Seat }
 
 // The people's names, in the order of their seats. It's empty if you play alone.
 pub type Roster { pub readonly players: List<Text> }
@@ -32,6 +32,22 @@ fn is_name(text: Str) -> Bool {
 pub fn Roster.is_shared(self) -> Bool { not @players.is_empty() }
 
 pub fn Roster.is_person(self, seat: Seat) -> Bool { seat == :you or Int(seat) < @players.size }
+
+// Returns the person whose turn comes first from here, unless the machines run before any does.
+pub fn Roster.next_person(self, board: Board) -> Seat? {
+  var later = board
+  while later.turn() is :decide(seat, _) {
+    if @is_person(seat) { return seat }
+    later.step += 1
+  }
+
+  none
+}
+
+// Returns whom the screen is for when nobody has been handed the keyboard. None is everyone.
+pub fn Roster.watcher(self) -> Seat? {
+  if @is_shared() { none } else { :you }
+}
 
 pub fn Roster.name(self, seat: Seat) -> Text {
   if Int(seat) < @players.size { @players[Int(seat)] } else { seat.title }
