@@ -34,6 +34,10 @@ fn Options.roster(self) -> Roster {
 // A player quit, or the input ended.
 type Left {}
 
+// A game in progress. `rng` is for the computer's choices, and has no say in the deal or the
+// hampers.
+type Session { game: Game, roster: Roster, input: io.Reader, rng: random.Rng }
+
 // A view reaches the screen only by `view_for`. Any other is only made to choose a move.
 claim never uses Game.view except [view_for, housemate_choice]
 claim never uses housemate.choose except [housemate_choice]
@@ -111,28 +115,27 @@ fn wait_for(wanted: Command, edit input: io.Reader, view: View, roster: Roster, 
   }
 }
 
-fn your_turn(edit game: Game, edit input: io.Reader, roster: Roster, seat: Seat, task: Task) {
-  claim game.board.step == old game.board.step + Int(succeeds)
+fn Session.your_turn(edit self, seat: Seat, task: Task) {
+  claim @game.board.step == old @game.board.step + Int(succeeds)
 
-  print([""] + screen.table_lines(view_for(game, seat), roster))
-  step = game.board.step
-  while game.board.step == step {
-    invariant step <= game.board.step <= step + 1
+  print([""] + screen.table_lines(view_for(@game, seat), @roster))
+  step = @game.board.step
+  while @game.board.step == step {
+    invariant step <= @game.board.step <= step + 1
 
-    view = view_for(game, seat)
-    move = ask(edit input, view, roster, screen.prompt(view, task))
-    game.play(move) catch refusal {
+    view = view_for(@game, seat)
+    move = ask(edit @input, view, @roster, screen.prompt(view, task))
+    @game.play(move) catch refusal {
       Console.print(guide.explain(refusal))
       continue
     }
 
-    print([screen.announce(view_for(game, seat), roster, seat, move)])
+    print([screen.announce(view_for(@game, seat), @roster, seat, move)])
   }
 }
 
 // The move is announced only if one person has the screen.
-fn housemate_move(edit game: Game, roster: Roster, viewer: Seat?, seat: Seat, edit rng: random.Rng)
-    uses Console {
+fn Session.housemate_move(edit self, seat: Seat, viewer: Seat?) uses Console {
   // The move that's made is the one that the housemate chose.
   claim before Game.play(_, made) { last housemate_choice returned chosen and made == chosen }
 
@@ -142,46 +145,29 @@ fn housemate_move(edit game: Game, roster: Roster, viewer: Seat?, seat: Seat, ed
     any screen.announce(seen, _, _, _) returned words { seen.seat == viewer and line == words }
   }
 
-  move = housemate_choice(game, edit rng)
-  game.play(move) catch refusal { panic("{seat.title} made an illegal move: {refusal}") }
+  move = housemate_choice(@game, edit @rng)
+  @game.play(move) catch refusal { panic("{seat.title} made an illegal move: {refusal}") }
   if viewer is not none {
-    Console.print(screen.announce(view_for(game, viewer), roster, seat, move))
+    Console.print(screen.announce(view_for(@game, viewer), @roster, seat, move))
   }
 }
 
-fn hand_over(game: Game, edit input: io.Reader, roster: Roster, seat: Seat) {
-  prompt = "> Pass the keyboard to {roster.name(seat)}, who types \"go\"."
-  wait_for(:go, edit input, view_for(game, none), roster, prompt)
+fn Session.hand_over(edit self, seat: Seat) {
+  prompt = "> Pass the keyboard to {@roster.name(seat)}, who types \"go\"."
+  wait_for(:go, edit @input, view_for(@game, none), @roster, prompt)
 }
 
-// Plays on with this person at the screen, for as long as they're the next person to play this
-// week.
-fn keep_keyboard(
-  edit game: Game,
-  edit input: io.Reader,
-  roster: Roster,
-  seat: Seat,
-  edit rng: random.Rng,
-) {
-  while game.board.turn() is :decide(mover, task) and roster.next_person(game.board) == seat {
-    if mover == seat {
-      your_turn(edit game, edit input, roster, seat, task)
-    } else {
-      housemate_move(edit game, roster, seat, mover, edit rng)
-    }
+// Plays on with this person at the screen, while they're the next person to play this week.
+fn Session.keep_keyboard(edit self, seat: Seat) {
+  while @game.board.turn() is :decide(mover, task) and @roster.next_person(@game.board) == seat {
+    if mover == seat { @your_turn(seat, task) } else { @housemate_move(mover, viewer: seat) }
   }
 }
 
 // Gives a person the screen to themselves, from their "go" until it's wiped.
-fn private_turns(
-  edit game: Game,
-  edit input: io.Reader,
-  roster: Roster,
-  seat: Seat,
-  edit rng: random.Rng,
-) {
-  hand_over(game, edit input, roster, seat)
-  keep_keyboard(edit game, edit input, roster, seat, edit rng) catch ending {
+fn Session.private_turns(edit self, seat: Seat) {
+  @hand_over(seat)
+  @keep_keyboard(seat) catch ending {
     wipe()
     fail ending
   }
@@ -189,16 +175,17 @@ fn private_turns(
   wipe()
 }
 
-fn run_machine(edit game: Game, roster: Roster, machine: Machine) {
-  wash = game.run_machine()
-  print([""] + report.wash_lines(view_for(game, roster.watcher()), roster, machine, wash))
+fn Session.run_machine(edit self, machine: Machine) {
+  wash = @game.run_machine()
+  print([""] + report.wash_lines(view_for(@game, @roster.watcher()), @roster, machine, wash))
 }
 
 // Prints the tally and waits, so that the washes don't scroll away unread.
-fn end_week(edit input: io.Reader, view: View, roster: Roster) {
+fn Session.end_week(edit self) {
+  view = view_for(@game, @roster.watcher())
   print(["", "Where the dye is"] + report.dye_lines(view.board.dyes))
-  print([report.score_line(view, roster)])
-  wait_for(:play(:done), edit input, view, roster, "> Enter to go on.")
+  print([report.score_line(view, @roster)])
+  wait_for(:play(:done), edit @input, view, @roster, "> Enter to go on.")
 }
 
 fn play(seed: Int, roster: Roster) {
@@ -209,39 +196,36 @@ fn play(seed: Int, roster: Roster) {
   claim report.final_lines.calls.size == Int(succeeds)
   claim if fails { Game.standing never called }
 
-  var game = Game(seed), rng = random.stream(seed, 1), input = io.stdin()
+  var session = Session { game: Game(seed), roster, input: io.stdin(), rng: random.stream(seed, 1) }
   Console.print(guide.welcome(roster))
   for week in 1..=weeks {
-    invariant game.board.step == (week - 1) * steps_per_week
+    invariant session.game.board.step == (week - 1) * steps_per_week
     invariant Game.run_machine.calls.size == 3 * (week - 1)
 
     print(["", "=== Week {week} of {weeks} ==="])
-    while game.board.step < week * steps_per_week {
-      invariant game.board.step <= week * steps_per_week
-      invariant Game.run_machine.calls.size == game.board.washes_run()
+    while session.game.board.step < week * steps_per_week {
+      invariant session.game.board.step <= week * steps_per_week
+      invariant Game.run_machine.calls.size == session.game.board.washes_run()
 
-      match game.board.turn() {
+      match session.game.board.turn() {
         :decide(seat, _) if not roster.is_person(seat) =>
-          housemate_move(edit game, roster, roster.watcher(), seat, edit rng)
-        :decide(seat, _) if roster.is_shared() =>
-          private_turns(edit game, edit input, roster, seat, edit rng)
-        :decide(seat, task) => your_turn(edit game, edit input, roster, seat, task)
-        :wash(machine) => run_machine(edit game, roster, machine)
+          session.housemate_move(seat, viewer: roster.watcher())
+        :decide(seat, _) if roster.is_shared() => session.private_turns(seat)
+        :decide(seat, task) => session.your_turn(seat, task)
+        :wash(machine) => session.run_machine(machine)
         :over => panic("the game lasts until its last week ends")
       }
     }
 
-    end_week(edit input, view_for(game, roster.watcher()), roster) catch Left(left) {
+    session.end_week() catch Left(left) {
       // After the last wash there's no game left to abandon, so leaving is the same as going on.
-      if game.board.turn() != :over { fail left }
+      if session.game.board.turn() != :over { fail left }
     }
   }
 
-  standings = Seat.all.map(seat => game.standing(seat))
-  print(
-    ["", "=== The final count ==="]
-      + report.final_lines(standings, game.board.dyes, roster, roster.watcher())
-  )
+  standings = Seat.all.map(seat => session.game.standing(seat))
+  count = report.final_lines(standings, session.game.board.dyes, roster, roster.watcher())
+  print(["", "=== The final count ==="] + count)
 }
 
 fn main() -> u8 {
