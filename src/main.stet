@@ -10,6 +10,7 @@ import ./command { Command }
 import ./game { Game }
 import ./guide
 import ./housemate
+import ./news { News }
 import ./report
 import ./roster { Roster }
 import ./screen
@@ -36,7 +37,7 @@ type Left {}
 
 // A game in progress. `rng` is for the computer's choices, and has no say in the deal or the
 // hampers.
-type Session { game: Game, roster: Roster, input: io.Reader, rng: random.Rng }
+type Session { game: Game, roster: Roster, input: io.Reader, rng: random.Rng, news: News = News() }
 
 // A view reaches the screen only by `view_for`. Any other is only made to choose a move.
 claim never uses Game.view except [view_for, housemate_choice]
@@ -115,6 +116,13 @@ fn wait_for(wanted: Command, edit input: io.Reader, view: View, roster: Roster, 
   }
 }
 
+// Every move is made here, whether a person or the computer chose it.
+fn Session.make(edit self, move: Move) {
+  :decide(mover, task) = @game.board.turn() else panic("it's a housemate's turn")
+  @game.play(move)
+  @news.record(mover, task, move, @game.public_view())
+}
+
 fn Session.your_turn(edit self, seat: Seat, task: Task) {
   claim @game.board.step == old @game.board.step + Int(succeeds)
 
@@ -125,7 +133,7 @@ fn Session.your_turn(edit self, seat: Seat, task: Task) {
 
     view = view_for(@game, seat)
     move = ask(edit @input, view, @roster, screen.prompt(view, task))
-    @game.play(move) catch refusal {
+    @make(move) catch refusal {
       Console.print(guide.explain(refusal))
       continue
     }
@@ -134,7 +142,7 @@ fn Session.your_turn(edit self, seat: Seat, task: Task) {
   }
 }
 
-// The move is announced only if one person has the screen.
+// With no viewer, the move waits in the news for the next person.
 fn Session.housemate_move(edit self, seat: Seat, viewer: Seat?) uses Console {
   // The move that's made is the one that the housemate chose.
   claim before Game.play(_, made) { last housemate_choice returned chosen and made == chosen }
@@ -146,7 +154,7 @@ fn Session.housemate_move(edit self, seat: Seat, viewer: Seat?) uses Console {
   }
 
   move = housemate_choice(@game, edit @rng)
-  @game.play(move) catch refusal { panic("{seat.title} made an illegal move: {refusal}") }
+  @make(move) catch refusal { panic("{seat.title} made an illegal move: {refusal}") }
   if viewer is not none {
     Console.print(screen.announce(view_for(@game, viewer), @roster, seat, move))
   }
@@ -157,8 +165,9 @@ fn Session.hand_over(edit self, seat: Seat) {
   wait_for(:go, edit @input, view_for(@game, none), @roster, prompt)
 }
 
-// Plays on with this person at the screen, while they're the next person to play this week.
+// Brings this person up to date, and plays on while they're the next person to play this week.
 fn Session.keep_keyboard(edit self, seat: Seat) {
+  print(@news.missed_by(seat, @roster))
   while @game.board.turn() is :decide(mover, task) and @roster.next_person(@game.board) == seat {
     if mover == seat { @your_turn(seat, task) } else { @housemate_move(mover, viewer: seat) }
   }
@@ -176,6 +185,7 @@ fn Session.private_turns(edit self, seat: Seat) {
 }
 
 fn Session.run_machine(edit self, machine: Machine) {
+  if machine == :a and @roster.is_shared() { print(@news.last_calls(@roster)) }
   wash = @game.run_machine()
   print([""] + report.wash_lines(view_for(@game, @roster.watcher()), @roster, machine, wash))
 }
@@ -202,6 +212,7 @@ fn play(seed: Int, roster: Roster) {
     invariant session.game.board.step == (week - 1) * steps_per_week
     invariant Game.run_machine.calls.size == 3 * (week - 1)
 
+    session.news = News()
     print(["", "=== Week {week} of {weeks} ==="])
     while session.game.board.step < week * steps_per_week {
       invariant session.game.board.step <= week * steps_per_week

@@ -401,11 +401,20 @@ test "each friend has the screen to themselves, from go to the wipe" with scenar
     output = friends_output("Ann,Raj", "go, towel a, go, inspect 1, sock b, go, quit")
     [anns, rajs, anns_again, ending] = output.split_text(wiped).list() else panic("not three wipes")
     expect anns.ends_with("You put your hotel towel in machine A (#1).\n")
-    expect rajs.starts_with(handover("Raj"))
+    expect rajs.starts_with(handover("Raj") + "Ann puts something in machine A (#1).\n\nMachine A")
     expect rajs.contains("#1 Ann's, face down\n") and rajs.contains("Machine B, 0 of 5, your dial")
     expect rajs.contains("\n  red sock  ")
     expect rajs.contains("You pay 1 to inspect #1. It's Ann's hotel towel (clean).\n")
-    expect anns_again.starts_with(handover("Ann"))
+    expect anns_again.starts_with(
+      handover("Ann") + """
+        Raj pays 1 to inspect #1, one of yours.
+        Raj puts something in machine B (#2).
+        Otis puts something in machine C (#3).
+        Priya puts something in machine B (#4).
+
+        Machine A
+        """
+    )
     expect anns_again.ends_with("(6 coins)\n")
     expect ending == goodbye_to("Ann,Raj")
   })
@@ -443,6 +452,31 @@ test "a handover answers rules, help and nonsense, and go means nothing elsewher
   })
 }
 
+test "a friend who is also the next to play keeps the screen" with scenarios {
+  lines = "go, towel a, go, blouse a, go, smock a, go, tee a, go, mittens a, go, raincoat b, "
+    + "go, hot, go, hot, go, done, go, done, , "
+    + "go, blouse a, go, dress a, go, tee a, go, towel a, go, raincoat b, go, smock b, "
+    + "go, hot, done, go, done, , "
+    + "go, dress a, go, blouse a, go, towel a, go, tee a, go, smock a, go, hanky b, "
+    + "go, hot, done, go, done, "
+  with_game(() => {
+    output = friends_output("Ann,Raj", lines)
+    [rajs, anns] = output.split_text(wiped).filter(shown => shown.count("Or inspect N") > 1)
+      else panic("not just two screens had two turns")
+    expect rajs.starts_with(handover("Raj")) and rajs.ends_with("You stand back.\n")
+    expect rajs.contains("""
+      You set machine A to hot.
+      Otis sets machine B to cold.
+      Priya sets machine C to cold.
+      """)
+    expect anns.starts_with(handover("Ann")) and anns.ends_with("You stand back.\n")
+    expect anns.contains("You set machine C to hot.\nOtis stands back.\nPriya stands back.\n")
+
+    // The computer leads in week 3, and its moves wait for Ann's go.
+    expect output.contains("=== Week 3 of 4 ===\n{handover("Ann")}Otis puts something")
+  })
+}
+
 const four_friends = "Ann,Raj,Kim,Lou"
 
 const friends_moves: List<Text> = [
@@ -466,6 +500,8 @@ test "four friends play a whole game, and go by name in what they all watch" wit
     lines = [1, 2, 3, 4].map(week => friends_week(week)).join(", , ")
     output = friends_output(four_friends, "{lines}, ")
     expect output.count("> Pass the keyboard") == 76 and output.count(wiped) == 76
+    stood_back = four_friends.split(',').map(name => "{name} stands back.\n").join("")
+    expect output.split_text(wiped).list()[19].starts_with("{stood_back}\nMachine A runs")
     expect output.contains(
       "  The culprit: Lou's blue jeans, which bled 40 drops of blue.\n\nWhere the dye is\n"
     )
