@@ -60,3 +60,4 @@ With `--players`:
   is Enter at a handover.
 - Anyone's `quit` ends the game for all. A game that ends during a person's turn wipes the screen
   first. The closing line repeats `--players`.
+- A name is never colored, so a shade that's spelled just like one, such as `peach`, isn't either.

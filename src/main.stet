@@ -64,10 +64,10 @@ fn housemate_choice(game: Game, edit rng: random.Rng) -> Move uses nothing {
   housemate.choose(game.view(seat), edit rng)
 }
 
-fn print(lines: [Text]) {
+fn print(roster: Roster, lines: [Text]) {
   is_colored = Terminal.is_terminal(:output) and Env.get("NO_COLOR") is none
   for line in lines {
-    Console.print(if is_colored { shade.paint(line) } else { line })
+    Console.print(if is_colored { shade.paint(line, roster.players) } else { line })
   }
 }
 
@@ -90,8 +90,9 @@ fn read_command(edit input: io.Reader, prompt: Str) -> Command? {
 fn answer(typed: Command?, view: View, roster: Roster) {
   match typed {
     some(:play(_)) => Console.print(guide.explain(:wrong_time))
-    some(:look) => print(screen.table_lines(view, roster) + [report.score_line(view, roster)])
-    some(:notes) => print(screen.note_lines(view, roster))
+    some(:look) =>
+      print(roster, screen.table_lines(view, roster) + [report.score_line(view, roster)])
+    some(:notes) => print(roster, screen.note_lines(view, roster))
     some(:rules) => Console.print(guide.rules())
     some(:help) => Console.print(command.help)
     some(:quit) => fail Left {}
@@ -126,7 +127,7 @@ fn Session.make(edit self, move: Move) {
 fn Session.your_turn(edit self, seat: Seat, task: Task) {
   claim @game.board.step == old @game.board.step + Int(succeeds)
 
-  print([""] + screen.table_lines(view_for(@game, seat), @roster))
+  print(@roster, [""] + screen.table_lines(view_for(@game, seat), @roster))
   step = @game.board.step
   while @game.board.step == step {
     invariant step <= @game.board.step <= step + 1
@@ -138,7 +139,7 @@ fn Session.your_turn(edit self, seat: Seat, task: Task) {
       continue
     }
 
-    print([screen.announce(view_for(@game, seat), @roster, seat, move)])
+    print(@roster, [screen.announce(view_for(@game, seat), @roster, seat, move)])
   }
 }
 
@@ -167,7 +168,7 @@ fn Session.hand_over(edit self, seat: Seat) {
 
 // Brings this person up to date, and plays on while they're the next person to play this week.
 fn Session.keep_keyboard(edit self, seat: Seat) {
-  print(@news.missed_by(seat, @roster))
+  print(@roster, @news.missed_by(seat, @roster))
   while @game.board.turn() is :decide(mover, task) and @roster.next_person(@game.board) == seat {
     if mover == seat { @your_turn(seat, task) } else { @housemate_move(mover, viewer: seat) }
   }
@@ -185,16 +186,19 @@ fn Session.private_turns(edit self, seat: Seat) {
 }
 
 fn Session.run_machine(edit self, machine: Machine) {
-  if machine == :a and @roster.is_shared() { print(@news.last_calls(@roster)) }
+  if machine == :a and @roster.is_shared() { print(@roster, @news.last_calls(@roster)) }
   wash = @game.run_machine()
-  print([""] + report.wash_lines(view_for(@game, @roster.watcher()), @roster, machine, wash))
+  print(
+    @roster,
+    [""] + report.wash_lines(view_for(@game, @roster.watcher()), @roster, machine, wash),
+  )
 }
 
 // Prints the tally and waits, so that the washes don't scroll away unread.
 fn Session.end_week(edit self) {
   view = view_for(@game, @roster.watcher())
-  print(["", "Where the dye is"] + report.dye_lines(view.board.dyes))
-  print([report.score_line(view, @roster)])
+  print(@roster, ["", "Where the dye is"] + report.dye_lines(view.board.dyes))
+  print(@roster, [report.score_line(view, @roster)])
   wait_for(:play(:done), edit @input, view, @roster, "> Enter to go on.")
 }
 
@@ -213,7 +217,7 @@ fn play(seed: Int, roster: Roster) {
     invariant Game.run_machine.calls.size == 3 * (week - 1)
 
     session.news = News()
-    print(["", "=== Week {week} of {weeks} ==="])
+    print(roster, ["", "=== Week {week} of {weeks} ==="])
     while session.game.board.step < week * steps_per_week {
       invariant session.game.board.step <= week * steps_per_week
       invariant Game.run_machine.calls.size == session.game.board.washes_run()
@@ -236,7 +240,7 @@ fn play(seed: Int, roster: Roster) {
 
   standings = Seat.all.map(seat => session.game.standing(seat))
   count = report.final_lines(standings, session.game.board.dyes, roster, roster.watcher())
-  print(["", "=== The final count ==="] + count)
+  print(roster, ["", "=== The final count ==="] + count)
 }
 
 fn main() -> u8 {

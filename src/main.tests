@@ -558,3 +558,13 @@ test "a terminal's screen and scrollback are cleared, with or without color" wit
     expect not process.terminal_output().contains("screen wiped")
   })
 }
+
+test "a name with a shade in it is printed as typed on a terminal" with scenarios {
+  with_game(() => {
+    process = start_command("--seed 7 --players Araminta,peach", has_terminal: true)
+    process.type_text("notes\nquit\n")
+    expect process.wait_for_exit(1m) == 0
+    expect process.terminal_output()
+      .contains("red sock\u{1b}[0m          Araminta or peach or Otis")
+  })
+}

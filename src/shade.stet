@@ -54,8 +54,20 @@ pub fn drops_text(drops: Int) -> Text {
   if drops == 1 { "1 drop" } else { "{drops} drops" }
 }
 
-// Colors the names of the shades and the dyed garments, in text that's already laid out.
-pub fn paint(text: Str) -> Text {
+// Colors the names of the shades and the dyed garments, in text that's already laid out. It leaves
+// the players' names alone, though Araminta has a mint in hers.
+pub fn paint(text: Str, players: [Text]) -> Text {
+  var painted = paint_all(text)
+
+  // The longest go first, since one name may be part of another.
+  for name in players.sorted_by(name => -name.size) {
+    painted = painted.replace(paint_all(name), name)
+  }
+
+  painted
+}
+
+fn paint_all(text: Str) -> Text {
   var painted = "{text}"
   for stain in Hue.all {
     for name in [stain.pale, stain.strong, stain.deep] {
@@ -74,8 +86,13 @@ fn in_ink(text: Str, name: Str, ink: u8) -> Text {
   text.replace(name, "\u{1b}[38;5;{ink}m{name}\u{1b}[0m")
 }
 
-expect paint("a red sock, a mint tee")
+expect paint("a red sock, a mint tee", [])
   == "a \u{1b}[38;5;196mred sock\u{1b}[0m, a \u{1b}[38;5;71mmint\u{1b}[0m tee"
+
+expect paint("Araminta's tee, in mint", ["Araminta"])
+  == "Araminta's tee, in \u{1b}[38;5;71mmint\u{1b}[0m"
+
+expect paint("plum or plumpeach", ["plum", "plumpeach"]) == "plum or plumpeach"
 
 test "dyes mix, and more of them makes a deeper shade" {
   var dyes = Dyes.new()
