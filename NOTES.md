@@ -59,5 +59,6 @@ With `--players`:
   `notes` goes by the washes alone, even if everyone has inspected a card. A move is refused, and so
   is Enter at a handover.
 - Anyone's `quit` ends the game for all. A game that ends during a person's turn wipes the screen
-  first. The closing line repeats `--players`.
+  first, even at an error in reading the input, or at Ctrl-C or another signal to stop. A signal prints
+  nothing more. Any closing line repeats `--players`.
 - A name is never colored, so a shade that's spelled just like one, such as `peach`, isn't either.

@@ -5,6 +5,7 @@
 import cli
 import io
 import random
+import sockets
 import ./board { Machine, Move, Seat, Task, steps_per_week, weeks }
 import ./command { Command }
 import ./game { Game }
@@ -243,6 +244,21 @@ fn play(seed: Int, roster: Roster) {
   print(roster, ["", "=== The final count ==="] + count)
 }
 
+// Returns the exit code.
+fn run(seed: Int, roster: Roster) -> u8 {
+  play(seed, roster) catch e {
+    match e {
+      Left(_) => Console.print("You leave your washing to its fate.")
+      io.Error(error) if error.reason == :canceled => return 2  // A signal needs no message.
+      io.Error(error) => return io.report(2, "red-sock: {error}")
+    }
+  }
+
+  players = if roster.is_shared() { " --players {roster.players.join(",")}" } else { "" }
+  Console.print("To play this deal again: --seed {seed}{players}")
+  0
+}
+
 fn main() -> u8 {
   options = cli.read<Options>("red-sock") catch e { return cli.report(e) }
   roster = options.roster() catch problem {
@@ -250,14 +266,10 @@ fn main() -> u8 {
   }
 
   seed = options.seed else Random.below(1_000_000)
-  play(seed, roster) catch e {
-    match e {
-      Left(_) => Console.print("You leave your washing to its fate.")
-      io.Error(reason) => return io.report(2, "red-sock: {reason}")
-    }
-  }
+  if not roster.is_shared() { return run(seed, roster) }
 
-  players = if options.players is some(list) { " --players {list}" } else { "" }
-  Console.print("To play this deal again: --seed {seed}{players}")
-  0
+  // Ctrl-C mustn't leave a hamper on the screen, so it first fails the read that a turn waits for.
+  (code, received) = sockets.until_signal([:int, :quit, :term, :hup], 5s, () => run(seed, roster))
+  if received is some(signal) { Signals.exit_with_signal(signal) }
+  code
 }

@@ -1,4 +1,5 @@
 // These tests run the real main on a simulated machine.
+import unix
 import extra/tui
 import server/scenarios { HostProcess, becomes_true, run_command, start_command }
 import ./deck { Garment }
@@ -566,5 +567,19 @@ test "a name with a shade in it is printed as typed on a terminal" with scenario
     expect process.wait_for_exit(1m) == 0
     expect process.terminal_output()
       .contains("red sock\u{1b}[0m          Araminta or peach or Otis")
+  })
+}
+
+test "a signal during a turn wipes the screen, and at a handover just ends the game"
+    with scenarios {
+  (signal, code) = each((unix.SignalKind.int, 130), (:quit, 131), (:term, 143), (:hup, 129))
+  (input, prompt, ending) = each(("go\n", "(6 coins)\n", wiped), ("", "\"go\".\n", ""))
+  with_game(() => {
+    process = start_command("--seed 7 --players Ann,Raj")
+    process.type_text(input)
+    expect becomes_true(1m, () => process.stdout().ends_with(prompt))
+    process.signal(signal)
+    expect process.wait_for_exit(1s) == code
+    expect process.stdout().ends_with("{prompt}{ending}") and process.stderr() == ""
   })
 }
