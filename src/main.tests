@@ -26,19 +26,26 @@ fn typed(move: Move) -> Text {
 // A game that was played directly, the lines to type for it, and the report of each wash.
 data Played { game: Game, input: Text, reports: List<Text> }
 
-// `asides` are typed before each move.
-fn played_directly(seed: Int, asides: Str = "") -> Played {
+// `asides` are typed before each move, and before each "go".
+fn played_directly(seed: Int, asides: Str = "", roster: Roster = Roster.alone()) -> Played {
   var game = Game(seed), theirs = random.stream(seed, 1), yours = random.new(0), input = ""
-  var reports = List<Text>()
+  var reports = List<Text>(), at_keyboard = roster.watcher()
   while game.board.turn() != :over {
     if game.board.turn() is :decide(seat, _) {
-      edit rng = if seat == :you { yours } else { theirs }
+      edit rng = if roster.is_person(seat) { yours } else { theirs }
       move = housemate.choose(game.view(seat), edit rng)
-      if seat == :you { input += asides + typed(move) }
+      if roster.is_person(seat) {
+        if seat != at_keyboard { input += asides + "go\n" }
+        at_keyboard = seat
+        input += asides + typed(move)
+      }
+
       game.play(move)
     } else if game.board.turn() is :wash(machine) {
+      at_keyboard = roster.watcher()
       wash = game.run_machine()
-      reports.push(report.wash_lines(game.view(:you), Roster.alone(), machine, wash).join("\n"))
+      view = view_for(game, roster.watcher())
+      reports.push(report.wash_lines(view, roster, machine, wash).join("\n"))
       if game.board.step % steps_per_week == 0 { input += asides + "\n" }
     }
   }
@@ -65,19 +72,22 @@ test "a whole game that's typed in goes as it does when it's played directly" wi
 
 // Reads a game's output as a player would, and keeps its own record of what they may know.
 type Onlooker {
+  viewer: Seat?,  // none for one who only sees what everyone does
+  roster: Roster,
   owners: Map<Garment, Seat>,
   known: Set<Garment>,          // those that are yours, or that you've inspected or seen washed
   paid_for: Set<Text> = Set(),  // this week's inspected cards, such as "#3"
   heading: Text = "",           // the last line that wasn't indented
 }
 
-fn Onlooker.new(game: Game) -> Onlooker {
+fn Onlooker.new(game: Game, viewer: Seat?, roster: Roster) -> Onlooker {
   var owners = Map<Garment, Seat>()
   for seat in Seat.all {
     for garment in game.standing(seat).wardrobe { owners[garment] = seat }
   }
 
-  Onlooker { owners, known: Set.of(game.standing(:you).wardrobe) }
+  known = Set.of(Garment.all.filter(garment => owners[garment] == viewer))
+  Onlooker { viewer, roster, owners, known }
 }
 
 fn Onlooker.could_hold(self, seat: Seat, garment: Garment) -> Bool {
@@ -99,12 +109,14 @@ fn Onlooker.read(edit self, line: Str) {
     @known.extend(named)
   } else if @heading == "Who could hold what" {
     for garment in named {
-      expect Seat.all.all(seat => words.has(seat.title) == @could_hold(seat, garment))
+      expect Seat.all.all(
+        seat => words.has(@roster.title(seat, @viewer)) == @could_hold(seat, garment)
+      )
     }
   } else if words.first() is some(card) and @paid_for.has(card) {
     expect named.size == 1 and @known.has(named[0])
   } else if not line.contains("could hide:") {
-    expect named.all(garment => @owners.get(garment) == :you)
+    expect named.all(garment => @owners.get(garment) == @viewer)
   }
 }
 
@@ -117,7 +129,7 @@ test "no line names another's garment, unless you paid to see it or it's washed"
     (during, some(_)) = output.trim_prefix(guide.welcome(Roster.alone()))
         .cut_text("=== The final count ===")
       else panic("the game didn't end")
-    var onlooker = Onlooker(game)
+    var onlooker = Onlooker(game, :you, Roster.alone())
     for line in during.lines() { onlooker.read(line) }
   })
 }
@@ -530,6 +542,54 @@ test "at the pause, notes and look go by the washes alone" with scenarios {
     expect notes.contains("  yellow scarf      Ann or Lou  ")
     expect look.starts_with("Machine A, 0 of 5, Raj's dial\n") and not look.contains("hamper")
     expect quit == goodbye_to(four_friends)
+  })
+}
+
+// Splits what's printed between two wipes into what everyone watches and what follows the "go",
+// and says who typed that.
+fn split_at_go(shown: Str, roster: Roster) -> (List<Str>, Seat?, List<Str>) {
+  lines = shown.lines()
+  at = lines.find_last_where(line => line.starts_with("> Pass the keyboard"))
+    else return (lines, none, [])
+  seat = Seat.all.first_where(seat => "{lines[at]}\n" == handover(roster.name(seat)))
+    else panic("a stranger was asked for go")
+  (copy lines[..=at], seat, copy lines[at + 1..])
+}
+
+test "a friend's screen has only what they may know, and any other what everyone does"
+    with scenarios {
+  set_time_limit(120s)
+  (seed, players) = each((4, "Ann,Raj"), (5, "Bea,Alexandria,q"), (6, four_friends))
+  roster = Roster.parse(players)
+  Played { game, input, .. } = played_directly(seed, asides: "look\nnotes\n", roster: roster)
+  with_game(() => {
+    output = run_command("--seed {seed} --players {players}", input: input).stdout
+    (during, some(_)) = output.trim_prefix(guide.welcome(roster))
+        .cut_text("=== The final count ===")
+      else panic("the game didn't end")
+    expect during.contains("You pay 1 to inspect")
+
+    var everyone = Onlooker(game, none, roster)
+    var friends = Seat.all.map(seat => Onlooker(game, seat, roster))
+    for shown in during.split_text(wiped) {
+      (watched, viewer, private) = split_at_go(shown, roster)
+      for line in watched {
+        expect not line.contains("could hide") and not line.starts_with("You")
+        everyone.read(line)
+        if line.starts_with("=== Week") {
+          for edit friend in friends { friend.read(line) }
+        }
+      }
+
+      if viewer is some(seat) {
+        edit friend = friends[Int(seat)]
+        friend.known.add_all(everyone.known)
+        for line in private {
+          expect not line.split_in(ascii_set(" .,'")).has(roster.name(seat))
+          friend.read(line)
+        }
+      }
+    }
   })
 }
 
