@@ -23,13 +23,13 @@ fn typed(move: Move) -> Text {
   }
 }
 
-// A game that was played directly, the lines to type for it, and the report of each wash.
-data Played { game: Game, input: Text, reports: List<Text> }
+// A game that was played directly, with the lines to type for it, its wash reports and its moves.
+data Played { game: Game, input: Text, reports: List<Text>, moves: List<(Seat, Move)> }
 
 // `asides` are typed before each move, and before each "go".
 fn played_directly(seed: Int, asides: Str = "", roster: Roster = Roster.alone()) -> Played {
   var game = Game(seed), theirs = random.stream(seed, 1), yours = random.new(0), input = ""
-  var reports = List<Text>(), at_keyboard = roster.watcher()
+  var reports = List<Text>(), moves = List<(Seat, Move)>(), at_keyboard = roster.watcher()
   while game.board.turn() != :over {
     if game.board.turn() is :decide(seat, _) {
       edit rng = if roster.is_person(seat) { yours } else { theirs }
@@ -41,6 +41,7 @@ fn played_directly(seed: Int, asides: Str = "", roster: Roster = Roster.alone())
       }
 
       game.play(move)
+      moves.push((seat, move))
     } else if game.board.turn() is :wash(machine) {
       at_keyboard = roster.watcher()
       wash = game.run_machine()
@@ -50,13 +51,13 @@ fn played_directly(seed: Int, asides: Str = "", roster: Roster = Roster.alone())
     }
   }
 
-  Played { game, input, reports }
+  Played { game, input, reports, moves }
 }
 
 test "a whole game that's typed in goes as it does when it's played directly" with scenarios {
   set_time_limit(120s)
   seed = each(1, 2, 3)
-  Played { game, input, reports } = played_directly(seed)
+  Played { game, input, reports, .. } = played_directly(seed)
   standings = Seat.all.map(seat => game.standing(seat))
   ending = report.final_lines(standings, game.board.dyes, Roster.alone(), :you).join("\n")
   with_game(() => {
@@ -543,6 +544,52 @@ test "at the pause, notes and look go by the washes alone" with scenarios {
     expect look.starts_with("Machine A, 0 of 5, Raj's dial\n") and not look.contains("hamper")
     expect quit == goodbye_to(four_friends)
   })
+}
+
+test "people who copy the computer's moves get the same washes and scores" with scenarios {
+  set_time_limit(120s)
+  seed = each(1, 2)
+  Played { input, moves, .. } = played_directly(seed)
+  var copied = "", at_keyboard: Seat? = none
+  for at, (seat, move) in moves {
+    if seat != at_keyboard { copied += "go\n" }
+    copied += typed(move)
+    at_keyboard = seat
+
+    // The fourth last call of a week is followed by its pause.
+    if move == :done and moves[..=at].count(((_, made)) => made == :done) % 4 == 0 {
+      copied += "\n"
+      at_keyboard = none
+    }
+  }
+
+  with_game(() => {
+    together = run_command("--seed {seed} --players Ann,Bea,Otis,Priya", input: copied).stdout
+    expect results(together) == results(output_of(input, seed))
+    expect results(together).has("washes wardrobe coins total")
+  })
+}
+
+// Returns the words of every wash, every tally and the final count, with Ann's name for yours. It
+// leaves out the complaints, which only the computer makes.
+fn results(output: Str) -> List<Text> {
+  var lines = List<Text>(), is_result = false
+  for line in output.lines() {
+    if line.ends_with("The door opens:")
+        or line.ends_with("stands empty.")
+        or line == "=== The final count ===" {
+      is_result = true
+    } else if line.starts_with("> ") or line.starts_with("To play this deal again") {
+      is_result = false
+    }
+
+    if is_result and not line.contains(": \"") {
+      named = line.replace("You win!", "Ann wins.").replace("You", "Ann").replace("your", "Ann's")
+      lines.push(named.words().list().join(" "))
+    }
+  }
+
+  lines
 }
 
 // Splits what's printed between two wipes into what everyone watches and what follows the "go",
