@@ -546,6 +546,52 @@ test "at the pause, notes and look go by the washes alone" with scenarios {
   })
 }
 
+test "wherever friends leave, a turn is wiped first, and only a finished game is counted"
+    with scenarios {
+  set_time_limit(120s)
+  leaving = each("quit\n", "")
+  input = "{[1, 2, 3, 4].map(week => friends_week(week)).join(", , ")}, ".replace(", ", "\n") + "\n"
+  arguments = "--seed 7 --players {four_friends}"
+  with_game(() => {
+    finished = run_command(arguments, input: input).stdout
+    for answered, printed in screens_at_prompts(finished) {
+      wiping = if printed.ends_with("coins)\n") { wiped } else { "" }
+      expected = if shows_every_wash(printed) {
+        finished
+      } else {
+        printed + wiping + goodbye_to(four_friends)
+      }
+
+      outcome = run_command(arguments, input: first_lines(input, answered) + leaving)
+      expect outcome.exit_code == 0 and outcome.stdout == expected
+    }
+  })
+}
+
+// An input that can't be read past its first line.
+type BrokenInput { line: Text? }
+
+BrokenInput is Stdin {
+  fn read(self, _max_bytes: Int) -> Stdin.read { panic("a Reader uses read_into") }
+
+  fn read_into(edit self, edit into: [u8]) -> Stdin.read_into {
+    line = @line.take() else return :failed(:denied)
+    for at, byte in line.bytes { into[at] = byte }
+    :ok(line.size)
+  }
+
+  fn open_file(self) -> Stdin.open_file { :stream }
+
+  fn stat_file(self) -> Stdin.stat_file { :stream }
+}
+
+test "an error in reading the input wipes a turn, and exits with 2 and nothing more" {
+  (line, last_line) = each(("go\n", wiped), ("look\n", handover("Ann")))
+  with Stdin = BrokenInput { line } { expect run(7, Roster.parse("Ann,Raj")) == 2 }
+
+  expect Console.print.calls.last() is some(call) and "{call.args.t}\n" == last_line
+}
+
 test "people who copy the computer's moves get the same washes and scores" with scenarios {
   set_time_limit(120s)
   seed = each(1, 2)
