@@ -111,6 +111,8 @@ fn ask(edit input: io.Reader, view: View, roster: Roster, prompt: Str) -> Move {
 }
 
 fn wait_for(wanted: Command, edit input: io.Reader, view: View, roster: Roster, prompt: Str) {
+  claim (fails io.Error(_)) == io.Reader.read_line failed
+
   loop {
     typed = read_command(edit input, prompt)
     if typed == wanted { return }
@@ -120,6 +122,10 @@ fn wait_for(wanted: Command, edit input: io.Reader, view: View, roster: Roster, 
 
 // Every move is made here, whether a person or the computer chose it.
 fn Session.make(edit self, move: Move) {
+  claim @game.board.washes_run() == (old @game.board).washes_run()
+  claim @game.board.step
+    == old @game.board.step + Int(succeeds and move is not :inspect(_) | :pull(_))
+
   :decide(mover, task) = @game.board.turn() else panic("it's a housemate's turn")
   @game.play(move)
   @news.record(mover, task, move, @game.public_view())
@@ -127,6 +133,7 @@ fn Session.make(edit self, move: Move) {
 
 fn Session.your_turn(edit self, seat: Seat, task: Task) {
   claim @game.board.step == old @game.board.step + Int(succeeds)
+  claim if succeeds { io.Reader.read_line never failed }
 
   print(@roster, [""] + screen.table_lines(view_for(@game, seat), @roster))
   step = @game.board.step
@@ -169,14 +176,22 @@ fn Session.hand_over(edit self, seat: Seat) {
 
 // Brings this person up to date, and plays on while they're the next person to play this week.
 fn Session.keep_keyboard(edit self, seat: Seat) {
+  claim @game.board.washes_run() == (old @game.board).washes_run()
+  claim if succeeds { io.Reader.read_line never failed }
+
   print(@roster, @news.missed_by(seat, @roster))
   while @game.board.turn() is :decide(mover, task) and @roster.next_person(@game.board) == seat {
+    invariant @game.board.washes_run() == (old @game.board).washes_run()
+
     if mover == seat { @your_turn(seat, task) } else { @housemate_move(mover, viewer: seat) }
   }
 }
 
 // Gives a person the screen to themselves, from their "go" until it's wiped.
 fn Session.private_turns(edit self, seat: Seat) {
+  claim @game.board.washes_run() == (old @game.board).washes_run()
+  claim if succeeds { io.Reader.read_line never failed }
+
   @hand_over(seat)
   @keep_keyboard(seat) catch ending {
     wipe()
@@ -187,6 +202,8 @@ fn Session.private_turns(edit self, seat: Seat) {
 }
 
 fn Session.run_machine(edit self, machine: Machine) {
+  claim @game.board.step == old @game.board.step + 1 and Game.run_machine.calls.size == 1
+
   if machine == :a and @roster.is_shared() { print(@roster, @news.last_calls(@roster)) }
   wash = @game.run_machine()
   print(
