@@ -132,6 +132,9 @@ fn Session.make(edit self, move: Move) {
 }
 
 fn Session.your_turn(edit self, seat: Seat, task: Task) {
+  // Nobody moves for another, or hears why another's move would be refused.
+  proved require @game.board.turn() == :decide(seat, task)
+
   claim @game.board.step == old @game.board.step + Int(succeeds)
   claim if succeeds { io.Reader.read_line never failed }
 
@@ -170,6 +173,8 @@ fn Session.housemate_move(edit self, seat: Seat, viewer: Seat?) uses Console {
 }
 
 fn Session.hand_over(edit self, seat: Seat) {
+  claim succeeds == last command.parse returned some(:go)
+
   prompt = "> Pass the keyboard to {@roster.name(seat)}, who types \"go\"."
   wait_for(:go, edit @input, view_for(@game, none), @roster, prompt)
 }
@@ -189,6 +194,12 @@ fn Session.keep_keyboard(edit self, seat: Seat) {
 
 // Gives a person the screen to themselves, from their "go" until it's wiped.
 fn Session.private_turns(edit self, seat: Seat) {
+  proved require @game.board.turn() is :decide(mover, _) and mover == seat
+
+  // However a turn that was opened ends, the last thing that's printed is one wipe.
+  claim wipe.calls.size == Int(Session.hand_over returned _)
+  claim before Console.print(_) { not wipe returned _ }
+
   claim @game.board.washes_run() == (old @game.board).washes_run()
   claim if succeeds { io.Reader.read_line never failed }
 
@@ -228,17 +239,33 @@ fn play(seed: Int, roster: Roster) {
   claim report.final_lines.calls.size == Int(succeeds)
   claim if fails { Game.standing never called }
 
+  // A friend's view is shown only between their "go" and the next wipe. Alone, you're shown yours.
+  claim before view_for(_, viewer) {
+    if roster.players.is_empty() {
+      viewer == :you
+    } else {
+      viewer is none
+        or (last Session.hand_over(_, asked) returned _
+          and viewer == asked
+          and wipe.calls.size == Session.hand_over.calls.size - 1)
+    }
+  }
+
+  claim if roster.players.is_empty() { Session.private_turns never called and wipe never called }
+
   var session = Session { game: Game(seed), roster, input: io.stdin(), rng: random.stream(seed, 1) }
   Console.print(guide.welcome(roster))
   for week in 1..=weeks {
     invariant session.game.board.step == (week - 1) * steps_per_week
     invariant Game.run_machine.calls.size == 3 * (week - 1)
+    invariant wipe.calls.size == Session.hand_over.calls.size
 
     session.news = News()
     print(roster, ["", "=== Week {week} of {weeks} ==="])
     while session.game.board.step < week * steps_per_week {
       invariant session.game.board.step <= week * steps_per_week
       invariant Game.run_machine.calls.size == session.game.board.washes_run()
+      invariant wipe.calls.size == Session.hand_over.calls.size
 
       match session.game.board.turn() {
         :decide(seat, _) if not roster.is_person(seat) =>
