@@ -30,3 +30,12 @@ diff first second
 # A huge line, and one that isn't UTF-8, are just not understood.
 { head -c 10000000 /dev/zero | tr '\0' x; printf '\n\377\376\n'; } | "$PROGRAM" > out
 [ "$(grep -c "I didn't follow that" out)" = 2 ]
+
+# Friends play a whole game, with the longest names. A "go" before each line opens any turn that's
+# waiting for one.
+players=Alexandria,Wilhelmina,Evangeline
+for _ in 1 2 3; do cat moves; done | awk '{ print "go"; print }' > friends_moves
+"$PROGRAM" --seed 7 --players $players < friends_moves > out
+grep -qE '(wins\.|share the win\.)$' out
+[ "$(tail -n 1 out)" = "To play this deal again: --seed 7 --players $players" ]
+[ "$(grep -c '^> Pass the keyboard' out)" = "$(grep -c '^--- screen wiped ---$' out)" ]
