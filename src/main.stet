@@ -251,13 +251,15 @@ fn play(seed: Int, roster: Roster) {
     }
   }
 
-  claim if roster.players.is_empty() { Session.private_turns never called and wipe never called }
+  // Alone, you never lose the screen.
+  claim if roster.players.is_empty() { Session.hand_over never called and wipe never called }
 
   var session = Session { game: Game(seed), roster, input: io.stdin(), rng: random.stream(seed, 1) }
   Console.print(guide.welcome(roster))
   for week in 1..=weeks {
     invariant session.game.board.step == (week - 1) * steps_per_week
     invariant Game.run_machine.calls.size == 3 * (week - 1)
+    invariant io.Reader.read_line never failed
     invariant wipe.calls.size == Session.hand_over.calls.size
 
     session.news = News()
@@ -265,6 +267,7 @@ fn play(seed: Int, roster: Roster) {
     while session.game.board.step < week * steps_per_week {
       invariant session.game.board.step <= week * steps_per_week
       invariant Game.run_machine.calls.size == session.game.board.washes_run()
+      invariant io.Reader.read_line never failed
       invariant wipe.calls.size == Session.hand_over.calls.size
 
       match session.game.board.turn() {
