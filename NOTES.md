@@ -54,7 +54,10 @@ With `--players`:
 - If I'm also the next person to play that week, there's no wipe or handover between my turns.
 - A wipe clears a terminal even with `NO_COLOR`. Anywhere else it prints `--- screen wiped ---`.
 - After a week's last wipe come all the moves of its last calls, the washes, the tally and one pause.
-- Only computer housemates complain of a stain.
+- Only computer housemates complain of a stain. Otis's "I know where you keep your whites" keeps its
+  "you", since he's speaking to the culprit's owner.
+- A seed deals the same cards whoever plays, but the computer's choices may differ with the number of
+  people, since its housemates share one run of random numbers.
 - At a handover or the pause, `look` shows every card face down, with no hamper and no odds, and
   `notes` goes by the washes alone, even if everyone has inspected a card. A move is refused, and so
   is Enter at a handover.

@@ -1,11 +1,13 @@
 # Somebody's Red Sock
 
-A face-down card game at a shared laundry, for you and three computer housemates. Clean clothes
-score, but one of you has a red sock, and whatever it stains goes on to stain the next load.
+A face-down card game at a shared laundry, for four housemates: you, any friends, and the computer
+for the rest. Clean clothes score, but one of you has a red sock, and whatever it stains goes on to
+stain the next load.
 
     stet build
-    tmp/main             # a new deal
-    tmp/main --seed 7    # the same deal each time
+    tmp/main                      # a new deal
+    tmp/main --seed 7             # the same deal each time
+    tmp/main --players Ann,Raj    # friends at one keyboard
 
 A game is four weeks. Each week everyone adds three garments to three machines, three of you set a
 dial each, and after a last call the machines run. Hotter washes score more and bleed more.
@@ -34,6 +36,20 @@ Each wash prints the colors and the culprit:
 
 A terminal shows the shades in color, unless `NO_COLOR` is set.
 
+## Playing with friends
+`--players` names two to four people, who take the seats of You, Bea, Otis and Priya in that order.
+A name is 1 to 10 letters from A to Z. Ignoring case, it can't be "you" or anyone else's in the game.
+
+    > Pass the keyboard to Raj, who types "go".
+
+The others look away, and Raj types `go`. He's told the moves that he missed and takes his turn, and
+then the screen is wiped. If he's also the next person to play that week, he just plays on. Everyone
+watches the last calls, the washes and the tally together. Between turns, `look` and `notes` show
+only what everyone knows. Anyone's `quit` ends the game for all.
+
+**Some terminals keep their scrollback** though a wipe asks them to clear it, so try yours first, or
+agree not to scroll up. In a pipe or a file, a wipe only prints `--- screen wiped ---`.
+
 ## What's proved
 The numbers are those of the rules in NOTES.md. The proofs take the tables in src/deck.stet and the
 order of the turns as given, and stop short of the printed words unless they say otherwise.
@@ -50,8 +66,9 @@ order of the turns as given, and stop short of the printed words unless they say
    see another's card only by inspecting it, or when it's washed, and one that they played or
    inspected stays face up to them. Whether a move is refused, and why, depends only on the mover's
    view. A computer housemate's move is the one chosen from its own view and some random numbers.
-   When it has moved, all that's printed is an announcement made from your view, whose words are the
-   same whichever garment was played. Whole wardrobes are turned up only when the game is over.
+   As it moves, all that's printed is an announcement made from the view of whoever is at the
+   keyboard, whose words are the same whichever garment was played. Whole wardrobes are turned up
+   only when the game is over.
 4. **Scores.** A washed garment scores, for its owner, exactly if it comes out unstained. The final
    total is those points, the coins that are left and the points of each unstained garment they own.
 5. **Blame.** A color has a culprit exactly if some garment came out stained, with more dye than
@@ -65,9 +82,18 @@ order of the turns as given, and stop short of the printed words unless they say
    whether you go on, quit or run out of input. An error in reading the input still ends the game
    without it. Printing the count is only tested.
 9. **Leaving early.** A game that ends any sooner has no count, and turns up nobody's wardrobe.
+10. **Friends' secrets.** A friend's view is made for the screen only on a turn that was handed to
+    them, after a line that was read as `go` and before the next wipe. However that turn ends, short
+    of a crash or a kill, the last thing that it prints is one wipe. Any other view for the screen is
+    the public one, which has no hamper and no card's face, and gives the owners of just the garments
+    that have been washed. That a wipe clears a terminal is only tested.
+
+Without `--players` (rule 12), it's proved that there's no handover and no wipe, and that every view
+for the screen is yours.
 
 The compiler also checks that only main calls the referee, reads or prints (package.stet), and that
-another's view is made only to choose their move, by a function that can't print (src/main.stet).
+a view that isn't for the screen is made only to choose a move, by a function that can't print
+(src/main.stet).
 
 ## What's only tested or checked as it runs
 - The tables' numbers, the order of the turns, and that any seat may get the sock.
@@ -78,6 +104,10 @@ another's view is made only to choose their move, by a function that can't print
 - Reading commands, and the printed lines: that they show the table, each wash, its culprits, the
   scores and the winner correctly. Tests also read whole games for a garment that you shouldn't
   know of, leave them at every prompt, and play them through the built program.
+- Between friends: the list of names, who keeps the keyboard, the retelling of missed moves and last
+  calls, and the wipe at Ctrl-C. Tests read each friend's screens, and what everyone watches, for a
+  secret.
+- That people who make the computer's moves get the same washes and scores (rule 11).
 
 ## The code
 | In src/ | |
@@ -85,4 +115,5 @@ another's view is made only to choose their move, by a function that can't print
 | deck, dye, wash | the cards, how dye moves, and what a wash scores |
 | board, dealer, game, view | what's public, the deal, the referee, and what one housemate can see |
 | tracking, housemate | who could hold what, and how the computer chooses |
+| roster, news | who sits where, and the moves that a friend missed |
 | command, guide, screen, report, shade, main | reading and printing |
