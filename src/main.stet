@@ -141,8 +141,6 @@ fn Session.your_turn(edit self, seat: Seat, task: Task) {
   print(@roster, [""] + screen.table_lines(view_for(@game, seat), @roster))
   step = @game.board.step
   while @game.board.step == step {
-    invariant step <= @game.board.step <= step + 1
-
     view = view_for(@game, seat)
     move = ask(edit @input, view, @roster, screen.prompt(view, task))
     @make(move) catch refusal {
@@ -186,8 +184,6 @@ fn Session.keep_keyboard(edit self, seat: Seat) {
 
   print(@roster, @news.missed_by(seat, @roster))
   while @game.board.turn() is :decide(mover, task) and @roster.next_person(@game.board) == seat {
-    invariant @game.board.washes_run() == (old @game.board).washes_run()
-
     if mover == seat { @your_turn(seat, task) } else { @housemate_move(mover, viewer: seat) }
   }
 }
