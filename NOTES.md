@@ -1,5 +1,11 @@
 # Notes
 
+## Open question
+Is "somebody's" right for a garment whose owner is still a secret? The ticket for `dye` asks for
+every garment that holds dye, and whose it is. But the sock, the jeans and the scarf hold dye before
+anyone has seen them, and naming their owners would break rules 3 and 10. So those rules win, and the
+line reads "1500 in somebody's red sock". It reads the same if a player is called `somebody`.
+
 ## Rules that must always hold
 1. Dye is never made or lost. Each drop is in a garment, or has been counted as rinsed away.
 2. I get all my own garments back after every wash, and nobody else can play or pull them.
@@ -17,6 +23,8 @@
 11. The same seed and the same moves give the same washes and scores, whether people or the computer
     make them.
 12. Without `--players` there's no handover and no wipe, and the whole game speaks to me as "you".
+13. The drops that `dye` lists under a color add up to its "drops in clothes".
+14. Asking for `dye` costs nothing, and changes nothing in the game.
 
 ## Other rules
 The owner has settled these.
@@ -39,6 +47,10 @@ The game's `rules` command gives the rules of play. These aren't in it, or in RE
 - The odds, yours and the housemates', allow for stained clothes filling a hamper first. A garment
   that was pulled is known to be in its hamper, and can only be a card that was played afterward.
 - "Could hide" lists at most three garments, of those with 30 drops or more, the worst first.
+- Under each color, `dye` lists every garment with a drop or more of it, stained or not. The most
+  drops come first, and equal amounts keep the order of `notes`.
+- `dye` names an owner exactly when `notes` would give just one name, so also by elimination. That
+  still holds at the pause after the last wash.
 - After the last wash, `look` prints "All the washing is done." and the points, and no machines.
 - Equal totals share the win.
 - Quitting, or the end of the input, exits with 0. At the pause after the last wash, it prints just
@@ -59,8 +71,8 @@ With `--players`:
 - A seed deals the same cards whoever plays, but the computer's choices may differ with the number of
   people, since its housemates share one run of random numbers.
 - At a handover or the pause, `look` shows every card face down, with no hamper and no odds, and
-  `notes` goes by the washes alone, even if everyone has inspected a card. A move is refused, and so
-  is Enter at a handover.
+  `notes` and `dye` go by the washes alone, even if everyone has inspected a card. A move is refused,
+  and so is Enter at a handover.
 - Anyone's `quit` ends the game for all. A game that ends during a person's turn wipes the screen
   first, even at an error in reading the input, or at Ctrl-C or another signal to stop. A signal prints
   nothing more. Any closing line repeats `--players`.
