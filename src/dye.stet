@@ -123,6 +123,14 @@ pub fn Dyes.in_clothes(self, color: Color) -> Int { @by_color[Int(color)].held.s
 
 pub fn Dyes.rinsed(self, color: Color) -> Int { @by_color[Int(color)].rinsed }
 
+// Returns the garments that hold any of this color, with the most drops first. Equal amounts keep
+// the order of the deck.
+pub fn Dyes.holders(self, color: Color) -> List<Garment> {
+  Garment.all
+    .filter(garment => @drops(garment, color) > 0)
+    .sorted_by(garment => -@drops(garment, color))
+}
+
 // Returns whether this is the dye `before`, after one wash of that load at that temperature.
 pub spec fn Dyes.is_washed_from(
   self,

@@ -222,7 +222,7 @@ fn Session.run_machine(edit self, machine: Machine) {
 // Prints the tally and waits, so that the washes don't scroll away unread.
 fn Session.end_week(edit self) {
   view = view_for(@game, @roster.watcher())
-  print(@roster, ["", "Where the dye is"] + report.dye_lines(view.board.dyes))
+  print(@roster, ["", report.dye_heading] + report.dye_lines(view.board.dyes))
   print(@roster, [report.score_line(view, @roster)])
   wait_for(:play(:done), edit @input, view, @roster, "> Enter to go on.")
 }

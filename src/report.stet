@@ -1,10 +1,11 @@
-// What's printed when the machines have run: each wash, the week's tally and the final count.
+// What's printed when the machines have run: each wash, where the dye is and the final count.
 import ./board { Machine, Seat }
 import ./deck { Color, Garment }
 import ./dye { Dyes }
 import ./game { Standing }
 import ./roster { Roster }
 import ./shade { drops_text, look }
+import ./tracking
 import ./view { View }
 import ./wash { Wash, is_stained, total_drops }
 
@@ -89,12 +90,35 @@ pub fn score_line(view: View, roster: Roster) -> Text {
   "Points (and coins): {scores.join(", ")}"
 }
 
-pub fn dye_lines(dyes: Dyes) -> List<Text> {
-  Color.all.map(color => {
-    (held, rinsed) = (dyes.in_clothes(color), dyes.rinsed(color))
-    "  {color.name.pad_end(7)}{column(held, 4)} drops in clothes + {column(rinsed, 4)} rinsed away"
-      + " = {column(held + rinsed, 4)}"
-  })
+pub const dye_heading = "Where the dye is"
+
+pub fn dye_lines(dyes: Dyes) -> List<Text> { Color.all.map(color => tally_line(dyes, color)) }
+
+fn tally_line(dyes: Dyes, color: Color) -> Text {
+  (held, rinsed) = (dyes.in_clothes(color), dyes.rinsed(color))
+  "  {color.name.pad_end(7)}{column(held, 4)} drops in clothes + {column(rinsed, 4)} rinsed away"
+    + " = {column(held + rinsed, 4)}"
+}
+
+// Returns the tally, with the garments that hold each color listed under its line.
+pub fn holder_lines(view: View, roster: Roster) -> List<Text> {
+  dyes = view.board.dyes
+  var lines: List<Text> = [dye_heading]
+  for color in Color.all {
+    lines.push(tally_line(dyes, color))
+    for garment in dyes.holders(color) {
+      whose = known_possessive(view, roster, garment)
+      lines.push("{column(dyes.drops(garment, color), 13)} in {whose} {garment.title}")
+    }
+  }
+
+  lines
+}
+
+// A dyed garment holds dye before anyone has seen it, so its owner may still be a secret.
+fn known_possessive(view: View, roster: Roster, garment: Garment) -> Text {
+  [seat] = tracking.suspects(view, garment) else return "somebody's"
+  roster.possessive(seat, view.seat)
 }
 
 fn column(number: Int, width: Size) -> Text { "{number}".pad_start(width) }

@@ -85,6 +85,41 @@ test "the tally accounts for every drop" {
   ]
 }
 
+test "each color lists its holders, the most drops first and ties in the order of the deck" {
+  wash = Wash(Dyes.new(), [:vest, :tee, :jeans, :cape, :shirt, :sock, :towel], :cold)
+  expect holder_lines(after_washing(wash), alone).join("\n") == """
+    Where the dye is
+      red    1416 drops in clothes +   84 rinsed away = 1500
+             1200 in Otis's red sock
+               81 in Bea's hotel towel
+               54 in your interview shirt
+               54 in your white tee
+               27 in your string vest
+      blue    184 drops in clothes +   16 rinsed away =  200
+              160 in Otis's blue jeans
+                9 in Bea's hotel towel
+                6 in your interview shirt
+                6 in your white tee
+                3 in your string vest
+      yellow  120 drops in clothes +    0 rinsed away =  120
+              120 in somebody's yellow scarf
+    """
+}
+
+test "a holder's owner is named only once they've been seen, or nobody else is left" {
+  var view = after_washing(Wash(Dyes.new(), [], :cold))
+  view.owners[Int(Garment.hoodie)] = :you
+  view.owners[Int(Garment.jeans)] = :bea
+  expect holder_lines(view, alone).filter(line => line.starts_with("   ")) == [
+    "         1500 in somebody's red sock",
+    "          200 in Bea's blue jeans",
+    "          120 in somebody's yellow scarf",
+  ]
+
+  view.owners[Int(Garment.scarf)] = :priya
+  expect holder_lines(view, alone)[2] == "         1500 in Otis's red sock"
+}
+
 test "the highest total wins, and a tie is shared" {
   standings = [
     Standing { seat: :you, wardrobe: [:towel], washed: 30, clean: 12, coins: 1 },
