@@ -20,6 +20,7 @@ dial each, and after a last call the machines run. Hotter washes score more and 
 | `pull 3` | pay 2 coins to take your own card #3 back |
 | Enter | end your last call |
 | `notes` | see who could still hold what |
+| `dye` | see which clothes hold each color |
 | `look`, `rules`, `help`, `quit` | see the machines, the full rules or the commands, or leave |
 
 Under a machine, "could hide" gives the odds that a garment which bleeds is among its face-down
@@ -34,6 +35,17 @@ Each wash prints the colors and the culprit:
       your painter's smock     blush pink          0 -> 30 drops       STAINED
       The culprit: Otis's cricket trousers, which passed on 77 drops of red.
 
+`dye` lists what will bleed next. A garment is "somebody's" until you can tell whose it is:
+
+    Where the dye is
+      red    1500 drops in clothes +    0 rinsed away = 1500
+             1500 in somebody's red sock
+      blue    176 drops in clothes +   24 rinsed away =  200
+              160 in Priya's blue jeans
+               16 in Bea's white tee
+      yellow  120 drops in clothes +    0 rinsed away =  120
+              120 in your yellow scarf
+
 A terminal shows the shades in color, unless `NO_COLOR` is set.
 
 ## Playing with friends
@@ -44,8 +56,8 @@ A name is 1 to 10 letters from A to Z. Ignoring case, it can't be "you" or anyon
 
 The others look away, and Raj types `go`. He's told the moves that he missed and takes his turn, and
 then the screen is wiped. If he's also the next person to play that week, he just plays on. Everyone
-watches the last calls, the washes and the tally together. Between turns, `look` and `notes` show
-only what everyone knows. Anyone's `quit` ends the game for all.
+watches the last calls, the washes and the tally together. Between turns, `look`, `notes` and `dye`
+show only what everyone knows. Anyone's `quit` ends the game for all.
 
 **Some terminals keep their scrollback** though a wipe asks them to clear it, so try yours first, or
 agree not to scroll up. In a pipe or a file, a wipe only prints `--- screen wiped ---`.

@@ -2,7 +2,7 @@
 import ./board { Machine, Move }
 import ./deck { Garment, Temperature }
 
-pub type Command = play(Move) | go | look | notes | rules | help | quit
+pub type Command = play(Move) | go | look | notes | dye | rules | help | quit
 
 pub const help = """
   towel b       add a garment to a machine, by the last word of its name
@@ -13,6 +13,7 @@ pub const help = """
   Enter, done   end your last call
   look          show the machines again
   notes         show who could still hold what
+  dye           show which clothes hold the dye
   rules         show how to play
   quit          leave
   """
@@ -28,6 +29,7 @@ pub fn parse(line: Str) -> Command? {
     ["go"] => :go
     ["look"] => :look
     ["notes"] => :notes
+    ["dye"] => :dye
     ["rules"] => :rules
     ["help"] | ["?"] => :help
     ["quit"] | ["q"] => :quit

@@ -8,6 +8,7 @@ test "a garment goes by its last word or its whole name" {
 test "the other commands" {
   expect parse(each("", "  ", "done")) == :play(:done)
   expect parse(each("go", "GO", " Go ")) == :go
+  expect parse(each("dye", "DYE", " Dye ")) == :dye
   expect parse(" HOT ") == :play(:dial(:hot))
   expect parse(each("inspect 3", "i #3")) == :play(:inspect(3))
   expect parse(each("pull #12", "p 12")) == :play(:pull(12))

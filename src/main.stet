@@ -94,6 +94,7 @@ fn answer(typed: Command?, view: View, roster: Roster) {
     some(:look) =>
       print(roster, screen.table_lines(view, roster) + [report.score_line(view, roster)])
     some(:notes) => print(roster, screen.note_lines(view, roster))
+    some(:dye) => print(roster, report.holder_lines(view, roster))
     some(:rules) => Console.print(guide.rules())
     some(:help) => Console.print(command.help)
     some(:quit) => fail Left {}

@@ -333,6 +333,78 @@ test "after week 3, look shows the week to come, and quitting abandons it" with 
   })
 }
 
+const pause = "> Enter to go on.\n"
+
+test "dye lists who holds each color, and asks the same prompt again" with scenarios {
+  week = "blouse a\ntowel a\npolo a\nhot\ndone\n"
+  list = """
+    Where the dye is
+      red    1095 drops in clothes +  405 rinsed away = 1500
+              405 in your hotel towel
+              270 in your silk blouse
+              270 in your tennis polo
+              150 in Priya's red sock
+      blue    146 drops in clothes +   54 rinsed away =  200
+               54 in your hotel towel
+               36 in your silk blouse
+               36 in your tennis polo
+               20 in Otis's blue jeans
+      yellow   12 drops in clothes +  108 rinsed away =  120
+               12 in Bea's yellow scarf
+
+    """
+  with_game(() => {
+    expect output_of("{week}dye\n", 59).contains("{pause}{list}{pause}You leave")
+
+    output = output_of("{week}dye\ndone\nDYE\n", 59)
+    [prompt, _, _] = output.lines().last_items(3) else panic("too little was printed")
+    expect prompt.starts_with("> Add a garment") and prompt.ends_with("(6 coins)")
+    expect output.contains("{prompt}\n{list}{prompt}\nYou leave")
+  })
+}
+
+test "after the last wash, dye lists even one drop, and the count is the same" with scenarios {
+  set_time_limit(120s)
+  list = """
+    Where the dye is
+      red       9 drops in clothes + 1491 rinsed away = 1500
+                3 in your hotel towel
+                2 in Priya's interview shirt
+                2 in Bea's red sock
+                1 in your summer dress
+                1 in your painter's smock
+      blue    176 drops in clothes +   24 rinsed away =  200
+              160 in Priya's blue jeans
+               16 in Bea's white tee
+      yellow  120 drops in clothes +    0 rinsed away =  120
+              120 in your yellow scarf
+
+    """
+  ending = "\n=== The final count ==="
+  with_game(() => {
+    expect output_of(first_lines(whole_game, 22) + "dye\n\n")
+      == output_of(whole_game).replace(ending, list + pause + ending)
+  })
+}
+
+test "help has a line for dye, which takes no color" with scenarios {
+  with_game(() => {
+    output = output_of("help\ndye red\n")
+    expect output.contains("\ndye           show which clothes hold the dye\n")
+    expect output.contains("(6 coins)\nI didn't follow that. Type \"help\" for the commands.\n")
+  })
+}
+
+test "dye colors the dyed garments on a terminal" with scenarios {
+  with_game(() => {
+    process = start_command("--seed 7", has_terminal: true)
+    process.type_text("dye\nquit\n")
+    expect process.wait_for_exit(1m) == 0
+    expect process.terminal_output()
+      .contains("1500 in somebody's \u{1b}[38;5;196mred sock\u{1b}[0m")
+  })
+}
+
 test "there's color on a terminal, and none in a pipe" with scenarios {
   with_game(() => {
     expect not output_of("notes\n").contains("\u{1b}")
@@ -543,6 +615,37 @@ test "at the pause, notes and look go by the washes alone" with scenarios {
     expect notes.contains("  yellow scarf      Ann or Lou  ")
     expect look.starts_with("Machine A, 0 of 5, Raj's dial\n") and not look.contains("hamper")
     expect quit == goodbye_to(four_friends)
+  })
+}
+
+test "dye goes by names at a pause and a handover, and says your on a turn" with scenarios {
+  moves = "bathrobe c, sock a, trousers a, scarf b, blouse a, polo b, jeans b, boxers b, smock c, "
+    + "vest a, hanky b, tee c, hot, cold, hot, done, done, done, done"
+  list = """
+    Where the dye is
+      red     990 drops in clothes +  510 rinsed away = 1500
+              336 in Ann's silk blouse
+              336 in Kim's cricket trousers
+              168 in Raj's string vest
+              150 in Raj's red sock
+      blue    180 drops in clothes +   20 rinsed away =  200
+              160 in Kim's blue jeans
+               10 in Raj's tennis polo
+                5 in Lou's lucky boxers
+                5 in Kim's spare hanky
+      yellow  108 drops in clothes +   12 rinsed away =  120
+               96 in Lou's yellow scarf
+                6 in Raj's tennis polo
+                3 in Lou's lucky boxers
+                3 in Kim's spare hanky
+
+    """
+  lines = "go, " + moves.replace(", ", ", go, ") + ", dye, done, dye, go, dye"
+  with_game(() => {
+    output = friends_output(four_friends, lines, seed: 3)
+    expect output.contains("{pause}{list}{pause}\n=== Week 2 of 4 ===\n")
+    expect output.contains("{handover("Raj")}{list}{handover("Raj")}\nMachine A")
+    expect output.contains("(6 coins)\n{list.replace("Raj's", "your")}> Add a garment")
   })
 }
 
