@@ -97,6 +97,12 @@ fn Onlooker.could_hold(self, seat: Seat, garment: Garment) -> Bool {
   not @known.any(other => other.pile == garment.pile and @owners.get(other) == seat)
 }
 
+fn Onlooker.whose(self, garment: Garment) -> Text {
+  if Seat.all.count(seat => @could_hold(seat, garment)) > 1 { return "somebody's" }
+
+  @roster.possessive(@owners[garment], @viewer)
+}
+
 fn Onlooker.read(edit self, line: Str) {
   words = line.split_in(ascii_set(" .,:\"()")).filter(word => word != "")
   named = Garment.all.filter(garment => words.has(garment.name))
@@ -114,6 +120,10 @@ fn Onlooker.read(edit self, line: Str) {
         seat => words.has(@roster.title(seat, @viewer)) == @could_hold(seat, garment)
       )
     }
+  } else if @heading == "Where the dye is" {
+    for garment in named {
+      expect line.ends_with(" in {@whose(garment)} {garment.title}")
+    }
   } else if words.first() is some(card) and @paid_for.has(card) {
     expect named.size == 1 and @known.has(named[0])
   } else if not line.contains("could hide:") {
@@ -124,7 +134,7 @@ fn Onlooker.read(edit self, line: Str) {
 test "no line names another's garment, unless you paid to see it or it's washed" with scenarios {
   set_time_limit(120s)
   seed = each(4, 5, 6, 7)
-  Played { game, input, .. } = played_directly(seed, asides: "look\nnotes\n")
+  Played { game, input, .. } = played_directly(seed, asides: "look\nnotes\ndye\n")
   with_game(() => {
     output = run_command("--seed {seed}", input: input).stdout
     (during, some(_)) = output.trim_prefix(guide.welcome(Roster.alone()))
@@ -671,6 +681,57 @@ test "wherever friends leave, a turn is wiped first, and only a finished game is
   })
 }
 
+// Takes each answer to "dye", and the prompt that it repeats, out of a game's output. Returns the
+// rest of the lines, and the answers.
+fn without_dye_lists(output: Str) -> (List<Str>, List<List<Str>>) {
+  var rest = List<Str>(), lists = List<List<Str>>(), is_listing = false
+  for line in output.lines() {
+    if line == "Where the dye is" and rest.last() != "" {
+      lists.push([])
+      is_listing = true
+    } else if not is_listing {
+      rest.push(line)
+    } else if line.starts_with("> ") {
+      expect line == rest.last()
+      is_listing = false
+    } else {
+      lists[lists.size - 1].push(line)
+    }
+  }
+
+  (rest, lists)
+}
+
+test "dye adds up at every prompt, and the game goes on as if nobody had asked" with scenarios {
+  set_time_limit(120s)
+  (seed, players) = each((1, ""), (2, "Ann,Raj"))
+  roster = if players == "" { Roster.alone() } else { Roster.parse(players) }
+  arguments = "--seed {seed}" + if players == "" { "" } else { " --players {players}" }
+  input = played_directly(seed, roster: roster).input
+  asking = input.lines().map(line => "dye\n{line}\n").join("")
+  with_game(() => {
+    output = run_command(arguments, input: asking).stdout
+    (rest, lists) = without_dye_lists(output)
+    expect rest == run_command(arguments, input: input).stdout.lines()
+    expect lists.size == input.lines().size
+
+    for list in lists {
+      var unlisted = 0
+      for line in list {
+        drops = line[9..13].trim().to_int() else panic("a number is out of its column")
+        if line.contains("drops in clothes") {
+          expect unlisted == 0
+          unlisted = drops
+        } else {
+          unlisted -= drops
+        }
+      }
+
+      expect unlisted == 0
+    }
+  })
+}
+
 // An input that can't be read past its first line.
 type BrokenInput { line: Text? }
 
@@ -757,7 +818,7 @@ test "a friend's screen has only what they may know, and any other what everyone
   set_time_limit(120s)
   (seed, players) = each((4, "Ann,Raj"), (5, "Bea,Alexandria,q"), (6, four_friends))
   roster = Roster.parse(players)
-  Played { game, input, .. } = played_directly(seed, asides: "look\nnotes\n", roster: roster)
+  Played { game, input, .. } = played_directly(seed, asides: "look\nnotes\ndye\n", roster: roster)
   with_game(() => {
     output = run_command("--seed {seed} --players {players}", input: input).stdout
     (during, some(_)) = output.trim_prefix(guide.welcome(roster))
