@@ -103,6 +103,10 @@ order of the turns as given, and stop short of the printed words unless they say
 Without `--players` (rule 12), it's proved that there's no handover and no wipe, and that every view
 for the screen is yours.
 
+For `dye` (rule 13), it's proved that the garments found for a color are just those that hold some,
+that their drops add up to its drops in clothes, and that the most come first, with ties in the
+deck's order. Printing them, and naming their owners from the view, are only tested.
+
 The compiler also checks that only main calls the referee, reads or prints (package.stet), and that
 a view that isn't for the screen is made only to choose a move, by a function that can't print
 (src/main.stet).
@@ -119,6 +123,7 @@ a view that isn't for the screen is made only to choose a move, by a function th
 - Between friends: the list of names, who keeps the keyboard, the retelling of missed moves and last
   calls, and the wipe at Ctrl-C. Tests read each friend's screens, and what everyone watches, for a
   secret.
+- That `dye` changes nothing (rule 14), by playing whole games with it at every prompt and without.
 - That people who make the computer's moves get the same washes and scores (rule 11).
 
 ## The code

@@ -126,9 +126,29 @@ pub fn Dyes.rinsed(self, color: Color) -> Int { @by_color[Int(color)].rinsed }
 // Returns the garments that hold any of this color, with the most drops first. Equal amounts keep
 // the order of the deck.
 pub fn Dyes.holders(self, color: Color) -> List<Garment> {
-  Garment.all
-    .filter(garment => @drops(garment, color) > 0)
-    .sorted_by(garment => -@drops(garment, color))
+  claim every garment: Garment { result.has(garment) == (@drops(garment, color) > 0) }
+
+  // No drop in clothes is left out, or counted twice.
+  claim result.sum(garment => @drops(garment, color)) == @in_clothes(color)
+
+  claim every later in 0..result.size, earlier in 0..later {
+    @drops(result[earlier], color) > @drops(result[later], color)
+      or (@drops(result[earlier], color) == @drops(result[later], color)
+        and Int(result[earlier]) <= Int(result[later]))
+  }
+
+  holding = Garment.all.filter(garment => @drops(garment, color) > 0)
+  proof filter_sum(
+    Garment.all,
+    garment => @drops(garment, color) > 0,
+    garment => @drops(garment, color),
+  )
+  prove holding.sum(garment => @drops(garment, color)) == @in_clothes(color)
+  spec unranked = holding
+
+  ranked = holding.sorted_by(garment => (-@drops(garment, color), Int(garment)))
+  proof permutation_sum(ranked, unranked, garment => @drops(garment, color))
+  ranked
 }
 
 // Returns whether this is the dye `before`, after one wash of that load at that temperature.
