@@ -63,8 +63,9 @@ show only what everyone knows. Anyone's `quit` ends the game for all.
 agree not to scroll up. In a pipe or a file, a wipe only prints `--- screen wiped ---`.
 
 ## What's proved
-The numbers are those of the rules in NOTES.md. The proofs take the tables in src/deck.stet and the
-order of the turns as given, and stop short of the printed words unless they say otherwise.
+The numbers are those of the rules in NOTES.md. The proofs take the cards' numbers (src/deck.stet)
+and the order of the turns as given. They're about the game behind the screen: unless a rule says
+otherwise, reading what you type and printing the right words are only tested.
 
 1. **Dye.** For each color, the drops in clothes and the drops rinsed away always add up to what the
    game began with, and no amount is negative. Only running a machine moves dye. Each garment in it
@@ -73,43 +74,42 @@ order of the turns as given, and stop short of the printed words unless they say
    and only its owner can play it or pull it. It stays in its machine until it's pulled or that
    machine runs, and every machine is empty when a week ends. Each week's hamper then holds four of
    your own, stained ones first.
-3. **Secrets.** A housemate's view is true, and is the same whatever is in the others' hampers,
-   whatever the cards they haven't seen are, and whoever owns the garments they haven't seen. They
-   see another's card only by inspecting it, or when it's washed, and one that they played or
-   inspected stays face up to them. Whether a move is refused, and why, depends only on the mover's
-   view. A computer housemate's move is the one chosen from its own view and some random numbers.
-   As it moves, all that's printed is an announcement made from the view of whoever is at the
-   keyboard, whose words are the same whichever garment was played. Whole wardrobes are turned up
-   only when the game is over.
+3. **Secrets.** Each housemate has a *view*, which is all that the referee tells them.
+   - A view is true. It leaves out the others' hampers, the faces of the cards that the housemate
+     hasn't seen, and the rest of the deal. A refused move tells them no more than their view does.
+   - They see another's card only by inspecting it, or when it's washed. A card that they played or
+     inspected stays face up to them.
+   - A computer housemate chooses from its own view and some random numbers. All that's printed as
+     it moves is an announcement, which reads the same whichever garment it played.
+   - Whole wardrobes are turned up only when the game is over.
 4. **Scores.** A washed garment scores, for its owner, exactly if it comes out unstained. The final
    total is those points, the coins that are left and the points of each unstained garment they own.
-5. **Blame.** A color has a culprit exactly if some garment came out stained, with more dye than
-   before, and gained the most of that color. The culprit lost some of it, nothing in the load lost
-   more, and a tie goes to the one played first. There's always such a garment to name.
-6. **Moves.** Every fair move is accepted, and no other. Inspecting costs the mover 1 coin and shows
+5. **Blame.** When a garment comes out stained and with more dye than before, the color that it
+   gained the most of gets a culprit, and no color gets one otherwise. The culprit is the garment in
+   the load that lost the most of that color, or of two that lost as much, the one played first.
+   If a garment gains two colors equally, only one is sure to get a culprit (see REVIEWS.md).
+6. **Moves.** Every legal move is accepted, and no other. Inspecting costs the mover 1 coin and shows
    them the card, pulling costs 2, nobody goes into debt, and a refused move changes nothing.
 7. **No dead ends.** Whoever's turn it is has a free move that ends it, and every dial is set before
-   its machine runs. The referee never panics on a move or a wash.
+   its machine runs. The referee never crashes on a move or a wash.
 8. **The final count.** Once all twelve washes have run, the final count is drawn up exactly once,
-   whether you go on, quit or run out of input. An error in reading the input still ends the game
-   without it. Printing the count is only tested.
+   whether you go on, quit or run out of input. Ctrl-C at the last pause, or an error in reading the
+   input, still ends the game without it.
 9. **Leaving early.** A game that ends any sooner has no count, and turns up nobody's wardrobe.
-10. **Friends' secrets.** A friend's view is made for the screen only on a turn that was handed to
-    them, after a line that was read as `go` and before the next wipe. However that turn ends, short
-    of a crash or a kill, the last thing that it prints is one wipe. Any other view for the screen is
-    the public one, which has no hamper and no card's face, and gives the owners of just the garments
-    that have been washed. That a wipe clears a terminal is only tested.
+10. **Friends' secrets.** The screen is given a friend's view only on their own turn, between their
+    `go` and the next wipe. At other times it's given the public view, which has no hamper, no card's
+    face and the owners of washed garments only. A turn's last output is one wipe, even if the friend
+    quits, or the input ends or can't be read. That Ctrl-C wipes too, and that a wipe clears a
+    terminal, are only tested. A crash, a kill or Ctrl-Z leaves the screen as it was.
 
-Without `--players` (rule 12), it's proved that there's no handover and no wipe, and that every view
-for the screen is yours.
+Without `--players` (rule 12), there's no handover and no wipe, and the screen is given only your
+view.
 
-For `dye` (rule 13), it's proved that the garments found for a color are just those that hold some,
-that their drops add up to its drops in clothes, and that the most come first, with ties in the
-deck's order. Printing them, and naming their owners from the view, are only tested.
+`dye` (rule 13) finds just the garments that hold each color. Their drops add up to its "drops in
+clothes", and the most come first, with ties in the deck's order. Naming their owners is only tested.
 
-The compiler also checks that only main calls the referee, reads or prints (package.stet), and that
-a view that isn't for the screen is made only to choose a move, by a function that can't print
-(src/main.stet).
+The compiler also checks that only src/main.stet calls the referee, reads or prints (package.stet),
+and that the function which gives a computer housemate its view can't print.
 
 ## What's only tested or checked as it runs
 - The tables' numbers, the order of the turns, and that any seat may get the sock.
@@ -120,9 +120,8 @@ a view that isn't for the screen is made only to choose a move, by a function th
 - Reading commands, and the printed lines: that they show the table, each wash, its culprits, the
   scores and the winner correctly. Tests also read whole games for a garment that you shouldn't
   know of, leave them at every prompt, and play them through the built program.
-- Between friends: the list of names, who keeps the keyboard, the retelling of missed moves and last
-  calls, and the wipe at Ctrl-C. Tests read each friend's screens, and what everyone watches, for a
-  secret.
+- Between friends: the list of names, who keeps the keyboard, and the retelling of missed moves and
+  last calls. Tests read each friend's screens, and what everyone watches, for a secret.
 - That `dye` changes nothing (rule 14), by playing whole games with it at every prompt and without.
 - That people who make the computer's moves get the same washes and scores (rule 11).
 
