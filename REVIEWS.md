@@ -44,3 +44,33 @@ A tied color went unblamed in 63 washes of the 2,000 games. No score depends on 
 - **"Could hide" understates the jeans and the scarf too,** where README.md names only the sock. At
   the last calls of games alone, its average odds and the truth were 20% and 27% for the sock, 18%
   and 24% for the jeans and the scarf, and 35% and 23% for stained garments.
+
+## 2027-01-08, a second look
+No new bug. The code hasn't changed, so the bug and the gaps above still stand.
+
+### What I tried
+- 4,000 random games through the built program, with one to four people. I checked that each friend
+  is told every move once and in order, the public retelling of the last calls, and who complains.
+- The odds against the real deal, in 4,000 games of four people who load at random. They hold: on
+  average the sock was given 18.3% and was there 18.3% of the time, and stained garments 35.2% and
+  35.4%. Each seat got the sock about equally often.
+- Whether the computer's random numbers give away the deal, in a scratch copy. Over 20,000 seeds,
+  Bea's first guess placed 33.4% of the unseen garments, where chance is a third, and her numbers
+  never ran into the dealer's. That's evidence, and not a proof.
+- In that copy, 1,047 pulls by a housemate who could afford only one. None passed up a better pull.
+- 400 games on a terminal, with names such as `plumustard`, `peachint` and `red`. Apart from the
+  colors and the wipes, each printed just what it does in a pipe.
+- In tmux, a wipe clears the scrollback too. The game survives Ctrl-Z, `bg` and `fg`, and a resize.
+- A non-blocking input, a line that comes in two pieces, a terminal that goes away, repeated options,
+  and an empty `NO_COLOR`.
+- Not tried: any terminal but tmux.
+
+### More gaps, for the owner to decide
+- **A week's washes don't fit a 24-line terminal.** In 400 games they ran to 26 to 38 lines before the
+  pause, and to 32 or more between friends. With TICKET.md's case 3 at 80 by 24, the last calls and
+  most of machine A are gone when the pause comes, and no command prints them again. Scrolling up
+  finds them, but README.md tells friends whose terminal keeps its scrollback to agree not to.
+- **Ctrl-C doesn't stop friends' moves that come from a file,** though NOTES.md says that a signal
+  prints nothing more. With `--seed 7 --players Ann,Raj < moves`, the game played on to "Otis wins."
+  and only then died of the signal. I had to pad the file with 20,000 `notes` to get the signal in,
+  and even that took under a second, so I don't count it as a bug.
