@@ -96,6 +96,17 @@ pub fn Wash.culprit(self, color: Color) -> Garment? {
   if @lost(worst, color) > 0 { worst } else { none }
 }
 
+// The rule of blame, in drops. It shares no helper with the code that picks the colors.
+spec fn Wash.was_harmed_by(self, garment: Garment, color: Color) -> Bool {
+  red = @after.drops(garment, :red) - @before.drops(garment, :red)
+  blue = @after.drops(garment, :blue) - @before.drops(garment, :blue)
+  yellow = @after.drops(garment, :yellow) - @before.drops(garment, :yellow)
+  is_stained(@after, garment)
+    and red + blue + yellow > 0
+    and 5 * (@after.drops(garment, color) - @before.drops(garment, color))
+      >= max(red, 0) + max(blue, 0) + max(yellow, 0)
+}
+
 // Returns a culprit for each color that some victim gained the most of. A trace of another color
 // isn't worth an accusation.
 pub fn Wash.culprits(self) -> List<(Color, Garment)> {
@@ -104,11 +115,13 @@ pub fn Wash.culprits(self) -> List<(Color, Garment)> {
 
   // A color is blamed only if it did harm, and harm never goes unblamed.
   claim every color: Color {
-    result.any(((listed, _)) => listed == color) == @load.any(garment => {
-      is_stained(@after, garment)
-        and total_drops(@after, garment) > total_drops(@before, garment)
-        and @most_gained(garment) == color
-    })
+    result.any(((listed, _)) => listed == color)
+      == @load.any(garment => @was_harmed_by(garment, color))
+  }
+
+  // No color is listed twice, and they come in the order red, blue, yellow.
+  claim every later in 0..result.size, earlier in 0..later {
+    Int(result[earlier].0) < Int(result[later].0)
   }
 
   victims = @load.filter(garment => @is_victim(garment))
