@@ -12,7 +12,8 @@ line reads "1500 in somebody's red sock". It reads the same if a player is calle
 3. No housemate cheats. They judge a load from their own cards, what they paid to inspect and what
    has been turned face up, and the screen shows me no more than that.
 4. Only clean clothes score, and they score for their owner.
-5. Nobody is blamed falsely. The culprit is the garment that lost the most of that dye in that load.
+5. Every color that's a fifth or more of what a stained garment gained has a culprit, and nobody is
+   blamed falsely. The culprit is the garment that lost the most of that dye in that load.
 6. I pay the listed price and never go into debt, and a move that's refused changes nothing.
 7. A game never gets stuck: whoever's turn it is has a move that ends it.
 8. A game whose last wash has run ends with its final count, printed once, whether I go on, quit or
@@ -41,7 +42,9 @@ The game's `rules` command gives the rules of play. These aren't in it, or in RE
   into equal shares is rinsed away, so a few drops in the water may reach no garment.
 - Dyed garments and synthetics soak up nothing, and are never stained.
 - A wash has a culprit only if a garment comes out stained and with more dye than before. There's one
-  for each color that such a garment gained the most of. In a tie, it's the one played first.
+  for each color that's a fifth or more of such a garment's gains, where a color that it lost counts
+  as none. They come in the order red, blue, yellow. Of two that lost as much, it's the one played
+  first. A complaint is only about the color that the garment gained the most of.
 - Everyone sees who inspects or pulls which card, but not its face. Neither ends the turn.
 - A pulled garment may be played again on a later loading turn that week. It earns no extra turn.
 - The odds, yours and the housemates', allow for stained clothes filling a hamper first. A garment

@@ -27,7 +27,7 @@ Under a machine, "could hide" gives the odds that a garment which bleeds is amon
 cards. They suppose that everyone loads at random, and the computer housemates don't. Against them,
 a stained garment is there less often than "could hide" says, and the sock more often.
 
-Each wash prints the colors and the culprit:
+Each wash prints the colors, and a culprit for each dye that had a real part in a stain:
 
     Machine C runs hot. The door opens:
       Bea's plastic raincoat   clean                                   +4
@@ -84,10 +84,10 @@ otherwise, reading what you type and printing the right words are only tested.
    - Whole wardrobes are turned up only when the game is over.
 4. **Scores.** A washed garment scores, for its owner, exactly if it comes out unstained. The final
    total is those points, the coins that are left and the points of each unstained garment they own.
-5. **Blame.** When a garment comes out stained and with more dye than before, the color that it
-   gained the most of gets a culprit, and no color gets one otherwise. The culprit is the garment in
-   the load that lost the most of that color, or of two that lost as much, the one played first.
-   If a garment gains two colors equally, only one is sure to get a culprit (see REVIEWS.md).
+5. **Blame.** When a garment comes out stained and with more dye than before, each color that's a
+   fifth or more of its gains gets a culprit, and no color gets one otherwise. Each has one at most,
+   in the order red, blue, yellow. The culprit is the garment in the load that lost the most of that
+   color, or of two that lost as much, the one played first.
 6. **Moves.** Every legal move is accepted, and no other. Inspecting costs the mover 1 coin and shows
    them the card, pulling costs 2, nobody goes into debt, and a refused move changes nothing.
 7. **No dead ends.** Whoever's turn it is has a free move that ends it, and every dial is set before

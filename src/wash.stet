@@ -78,6 +78,18 @@ pub fn Wash.most_gained(self, garment: Garment) -> Color {
   Color.all.min_by(color => @lost(garment, color)) else panic("there are three colors")
 }
 
+// A color that the garment lost counts as none.
+fn Wash.gained(self, garment: Garment, color: Color) -> Int { max(-@lost(garment, color), 0) }
+
+// Returns whether the garment is a victim, and this color is a fifth or more of all that it gained.
+fn Wash.is_victim_of(self, garment: Garment, color: Color) -> Bool {
+  claim result == @was_harmed_by(garment, color)
+  claim if result { @lost(garment, color) < 0 }
+
+  all_gained = @gained(garment, :red) + @gained(garment, :blue) + @gained(garment, :yellow)
+  @is_victim(garment) and 5 * @gained(garment, color) >= all_gained
+}
+
 // Returns the garment that lost the most of this color, if any lost some.
 pub fn Wash.culprit(self, color: Color) -> Garment? {
   claim (result is none) == @load.all(garment => @lost(garment, color) <= 0)
@@ -107,8 +119,7 @@ spec fn Wash.was_harmed_by(self, garment: Garment, color: Color) -> Bool {
       >= max(red, 0) + max(blue, 0) + max(yellow, 0)
 }
 
-// Returns a culprit for each color that some victim gained the most of. A trace of another color
-// isn't worth an accusation.
+// Returns a culprit for each color that has a victim. A trace of a color isn't worth an accusation.
 pub fn Wash.culprits(self) -> List<(Color, Garment)> {
   claim never panics
   claim every (color, blamed) in result { @culprit(color) == blamed }
@@ -124,11 +135,9 @@ pub fn Wash.culprits(self) -> List<(Color, Garment)> {
     Int(result[earlier].0) < Int(result[later].0)
   }
 
-  victims = @load.filter(garment => @is_victim(garment))
-  harmful = Color.all.filter(color => victims.any(victim => @most_gained(victim) == color))
+  harmful = Color.all.filter(color => @load.any(garment => @is_victim_of(garment, color)))
 
-  // A victim gained some of its worst color, so another garment lost some.
-  prove every victim in victims { @lost(victim, @most_gained(victim)) < 0 }
+  // A victim gained some of its color, so another garment lost some.
   prove every color in harmful { @load.any(garment => @lost(garment, color) > 0) }
 
   harmful.map(color => (color, @culprit(color) else panic("dye that was gained was also lost")))

@@ -19,11 +19,16 @@ test "a stained garment is blamed for the next load" {
 }
 
 test "each color that did harm has its culprit, and a lesser one has none" {
-  expect Wash(Dyes.new(), [:scarf, :jeans, :tee], :hot).culprits() == [(:blue, :jeans)]
+  expect Wash(Dyes.new(), [:scarf, :jeans, :tee], :hot).culprits()
+    == [(:blue, :jeans), (:yellow, :scarf)]
 
-  // The towel loses red as it gains blue, and the tee gains more red than blue.
+  // The tee gains 540 drops of red and 72 of blue.
+  expect Wash(Dyes.new(), [:sock, :jeans, :tee], :hot).culprits() == [(:red, :sock)]
+
+  // The towel loses more than it gains. The tee gains 150 of red, and 44 of blue or 26 of yellow.
   pink = Wash(Dyes.new(), [:sock, :towel], :hot).after
-  expect Wash(pink, [:jeans, :towel, :tee], :hot).culprits() == [(:red, :towel)]
+  expect Wash(pink, [:jeans, :towel, :tee], :hot).culprits() == [(:red, :towel), (:blue, :jeans)]
+  expect Wash(pink, [:scarf, :towel, :tee], :hot).culprits() == [(:red, :towel)]
 }
 
 test "of two that lost as much, the one played first is blamed" {
