@@ -679,9 +679,34 @@ test "at the pause, notes and look go by the washes alone" with scenarios {
   })
 }
 
-test "dye goes by names at a pause and a handover, and says your on a turn" with scenarios {
+// Returns what the four friends type in the first week of seed 3, up to its pause.
+fn pink_week() -> Text {
   moves = "bathrobe c, sock a, trousers a, scarf b, blouse a, polo b, jeans b, boxers b, smock c, "
     + "vest a, hanky b, tee c, hot, cold, hot, done, done, done, done"
+  "go, " + moves.replace(", ", ", go, ")
+}
+
+test "at the pause, and only there, look a shows that wash again" with scenarios {
+  wash = """
+    Machine A runs hot. The door opens:
+      Raj's red sock           bleeds              1500 -> 150 drops   +4
+      Kim's cricket trousers   flamingo pink       0 -> 336 drops      STAINED
+      Ann's silk blouse        flamingo pink       0 -> 336 drops      STAINED
+      Raj's string vest        bubblegum pink      0 -> 168 drops      STAINED
+      The culprit: Raj's red sock, which bled 1350 drops of red.
+
+    """
+  unclear = "I didn't follow that. Type \"help\" for the commands.\n"
+  lines = "{pink_week()}, LOOK A, look d, , look a, go, look a"
+  with_game(() => {
+    output = friends_output(four_friends, lines, seed: 3)
+    expect output.contains("{pause}{wash}{pause}{unclear}{pause}\n=== Week 2 of 4 ===\n")
+    expect output.contains("{handover("Raj")}{unclear}{handover("Raj")}\nMachine A")
+    expect output.contains("(6 coins)\n{unclear}> Add a garment")
+  })
+}
+
+test "dye goes by names at a pause and a handover, and says your on a turn" with scenarios {
   list = """
     Where the dye is
       red     990 drops in clothes +  510 rinsed away = 1500
@@ -701,7 +726,7 @@ test "dye goes by names at a pause and a handover, and says your on a turn" with
                 3 in Kim's spare hanky
 
     """
-  lines = "go, " + moves.replace(", ", ", go, ") + ", dye, done, dye, go, dye"
+  lines = "{pink_week()}, dye, done, dye, go, dye"
   with_game(() => {
     output = friends_output(four_friends, lines, seed: 3)
     expect output.contains("{pause}{list}{pause}\n=== Week 2 of 4 ===\n")
