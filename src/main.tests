@@ -808,6 +808,37 @@ test "dye adds up at every prompt, and the game goes on as if nobody had asked" 
   })
 }
 
+test "each wash can be seen again at its pause, just as it was, and nothing else changes"
+    with scenarios {
+  set_time_limit(120s)
+  (seed, players) = each((7, ""), (8, ""), (9, "Ann,Raj"), (10, "Bea,Alexandria,q"))
+  roster = if players == "" { Roster.alone() } else { Roster.parse(players) }
+  arguments = "--seed {seed}" + if players == "" { "" } else { " --players {players}" }
+  input = played_directly(seed, roster: roster).input
+  with_game(() => {
+    plain = run_command(arguments, input: input).stdout
+    var asking = "", expected = "", done = 0
+    for answered, printed in screens_at_prompts(plain) {
+      latest = printed[done..]
+      done = printed.size
+      expected += latest
+      if latest.ends_with(pause) {
+        // The three washes and the tally each come after a blank line.
+        washes = latest.split_text("\n\n").list().last_items(4).map(block => "{block}\n")
+        for machine in [Machine.c, :a, :b, :a] {
+          asking += "look {machine.name}\n"
+          expected += washes[Int(machine)] + pause
+        }
+      }
+
+      asking += "{input.lines()[answered]}\n"
+    }
+
+    expect asking.count("look c") == weeks
+    expect run_command(arguments, input: asking).stdout == expected + plain[done..]
+  })
+}
+
 // An input that can't be read past its first line.
 type BrokenInput { line: Text? }
 
