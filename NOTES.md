@@ -26,6 +26,7 @@ line reads "1500 in somebody's red sock". It reads the same if a player is calle
 12. Without `--players` there's no handover and no wipe, and the whole game speaks to me as "you".
 13. The drops that `dye` lists under a color add up to its "drops in clothes".
 14. Asking for `dye` costs nothing, and changes nothing in the game.
+15. Seeing a wash again shows only what was shown, and changes nothing in the game.
 
 ## Other rules
 The owner has settled these.
@@ -54,6 +55,8 @@ The game's `rules` command gives the rules of play. These aren't in it, or in RE
   drops come first, and equal amounts keep the order of `notes`.
 - `dye` names an owner exactly when `notes` would give just one name, so also by elimination. That
   still holds at the pause after the last wash.
+- At a pause, `look a`, `look b` or `look c` repeats that machine's lines from the week just washed,
+  with any complaint but without the last calls. It's free. At any other prompt it isn't understood.
 - After the last wash, `look` prints "All the washing is done." and the points, and no machines.
 - Equal totals share the win.
 - Quitting, or the end of the input, exits with 0. At the pause after the last wash, it prints just

@@ -19,6 +19,7 @@ dial each, and after a last call the machines run. Hotter washes score more and 
 | `inspect 3` | pay 1 coin to see card #3 |
 | `pull 3` | pay 2 coins to take your own card #3 back |
 | Enter | end your last call |
+| `look a` | at the pause after the washes, see that machine's wash again |
 | `notes` | see who could still hold what |
 | `dye` | see which clothes hold each color |
 | `look`, `rules`, `help`, `quit` | see the machines, the full rules or the commands, or leave |
@@ -108,6 +109,8 @@ view.
 `dye` (rule 13) finds just the garments that hold each color. Their drops add up to its "drops in
 clothes", and the most come first, with ties in the deck's order. Naming their owners is only tested.
 
+Seeing a wash again (rule 15) changes nothing in the game, or in what the computer will choose.
+
 The compiler also checks that only src/main.stet calls the referee, reads or prints (package.stet),
 and that the function which gives a computer housemate its view can't print.
 
@@ -123,6 +126,7 @@ and that the function which gives a computer housemate its view can't print.
 - Between friends: the list of names, who keeps the keyboard, and the retelling of missed moves and
   last calls. Tests read each friend's screens, and what everyone watches, for a secret.
 - That `dye` changes nothing (rule 14), by playing whole games with it at every prompt and without.
+- That `look a` prints the very lines that the wash did (rule 15), at every pause of whole games.
 - That people who make the computer's moves get the same washes and scores (rule 11).
 
 ## The code

@@ -2,7 +2,7 @@
 import ./board { Machine, Move }
 import ./deck { Garment, Temperature }
 
-pub type Command = play(Move) | go | look | notes | dye | rules | help | quit
+pub type Command = play(Move) | go | look | look_at(Machine) | notes | dye | rules | help | quit
 
 pub const help = """
   towel b       add a garment to a machine, by the last word of its name
@@ -12,6 +12,7 @@ pub const help = """
   pull 3        pay to take your own card #3 back
   Enter, done   end your last call
   look          show the machines again
+  look a        at the pause after the washes, show that machine's wash again
   notes         show who could still hold what
   dye           show which clothes hold the dye
   rules         show how to play
@@ -28,6 +29,7 @@ pub fn parse(line: Str) -> Command? {
     [] | ["done"] => :play(:done)
     ["go"] => :go
     ["look"] => :look
+    ["look", letter] => :look_at(try Machine.from_name(letter))
     ["notes"] => :notes
     ["dye"] => :dye
     ["rules"] => :rules

@@ -38,7 +38,14 @@ type Left {}
 
 // A game in progress. `rng` is for the computer's choices, and has no say in the deal or the
 // hampers.
-type Session { game: Game, roster: Roster, input: io.Reader, rng: random.Rng, news: News = News() }
+type Session {
+  game: Game,
+  roster: Roster,
+  input: io.Reader,
+  rng: random.Rng,
+  news: News = News(),
+  washes: [List<Text>; 3] = [[], [], []],  // the lines that each machine's latest run printed
+}
 
 // A view reaches the screen only by `view_for`. Any other is only made to choose a move.
 claim never uses Game.view except [view_for, housemate_choice]
@@ -98,7 +105,8 @@ fn answer(typed: Command?, view: View, roster: Roster) {
     some(:rules) => Console.print(guide.rules())
     some(:help) => Console.print(command.help)
     some(:quit) => fail Left {}
-    some(:go) | none => Console.print("I didn't follow that. Type \"help\" for the commands.")
+    some(:go | :look_at(_)) | none =>
+      Console.print("I didn't follow that. Type \"help\" for the commands.")
   }
 }
 
@@ -107,16 +115,6 @@ fn ask(edit input: io.Reader, view: View, roster: Roster, prompt: Str) -> Move {
   loop {
     typed = read_command(edit input, prompt)
     if typed is some(:play(move)) { return move }
-    answer(typed, view, roster)
-  }
-}
-
-fn wait_for(wanted: Command, edit input: io.Reader, view: View, roster: Roster, prompt: Str) {
-  claim (fails io.Error(_)) == io.Reader.read_line failed
-
-  loop {
-    typed = read_command(edit input, prompt)
-    if typed == wanted { return }
     answer(typed, view, roster)
   }
 }
@@ -173,9 +171,17 @@ fn Session.housemate_move(edit self, seat: Seat, viewer: Seat?) uses Console {
 
 fn Session.hand_over(edit self, seat: Seat) {
   claim succeeds == last command.parse returned some(:go)
+  claim (fails io.Error(_)) == io.Reader.read_line failed
 
   prompt = "> Pass the keyboard to {@roster.name(seat)}, who types \"go\"."
-  wait_for(:go, edit @input, view_for(@game, none), @roster, prompt)
+  view = view_for(@game, none)
+  loop {
+    invariant not last command.parse returned some(:go)
+
+    typed = read_command(edit @input, prompt)
+    if typed == :go { return }
+    answer(typed, view, @roster)
+  }
 }
 
 // Brings this person up to date, and plays on while they're the next person to play this week.
@@ -214,18 +220,29 @@ fn Session.run_machine(edit self, machine: Machine) {
 
   if machine == :a and @roster.is_shared() { print(@roster, @news.last_calls(@roster)) }
   wash = @game.run_machine()
-  print(
-    @roster,
-    [""] + report.wash_lines(view_for(@game, @roster.watcher()), @roster, machine, wash),
-  )
+  lines = report.wash_lines(view_for(@game, @roster.watcher()), @roster, machine, wash)
+  print(@roster, [""] + lines)
+  @washes[Int(machine)] = lines
 }
 
-// Prints the tally and waits, so that the washes don't scroll away unread.
+// Prints the tally and waits, so that the washes can be read, and seen again if they scrolled away.
 fn Session.end_week(edit self) {
+  // Nothing that's typed here changes the game, or what the computer will choose.
+  claim identical(self, Session { ..old self, input: @input })
+
+  claim (fails io.Error(_)) == io.Reader.read_line failed
+
   view = view_for(@game, @roster.watcher())
   print(@roster, ["", report.dye_heading] + report.dye_lines(view.board.dyes))
   print(@roster, [report.score_line(view, @roster)])
-  wait_for(:play(:done), edit @input, view, @roster, "> Enter to go on.")
+  loop {
+    typed = read_command(edit @input, "> Enter to go on. Or look a, b or c to see a wash again.")
+    match typed {
+      some(:play(:done)) => return
+      some(:look_at(machine)) => print(@roster, @washes[Int(machine)])
+      else => answer(typed, view, @roster)
+    }
+  }
 }
 
 fn play(seed: Int, roster: Roster) {

@@ -6,6 +6,8 @@ import ./deck { Garment }
 
 fn with_game(scene: fn()) { scenarios.run(main, autostart: false, scene) }
 
+const pause = "> Enter to go on. Or look a, b or c to see a wash again.\n"
+
 // With seed 7 you lead, with the towel, the smock, the mittens and the shorts in your hamper.
 fn output_of(input: Str, seed: Int = 7) -> Text {
   outcome = run_command("--seed {seed}", input: input)
@@ -204,9 +206,9 @@ test "you can't pull another's card, pay to see your own, or overspend" with sce
 test "between weeks, a move is refused and only Enter goes on" with scenarios {
   with_game(() => {
     week = "towel a\nsmock b\nmittens c\nhot\n\n"
-    refused = "> Enter to go on.\nIt isn't the time for that.\n"
+    refused = "{pause}It isn't the time for that.\n"
     expect output_of("{week}dress a\ninspect 1\n\n")
-      .contains("{refused}{refused}> Enter to go on.\n\n=== Week 2 of 4 ===\n")
+      .contains("{refused}{refused}{pause}\n=== Week 2 of 4 ===\n")
   })
 }
 
@@ -290,7 +292,7 @@ test "leaving after the last wash prints just what going on does" with scenarios
   with_game(() => {
     finished = output_of(whole_game)
     expect finished.ends_with("""
-      > Enter to go on.
+      > Enter to go on. Or look a, b or c to see a wash again.
 
       === The final count ===
                washes  wardrobe  coins  total
@@ -363,7 +365,7 @@ test "after the last wash, look says that the washing is done" with scenarios {
     answer = """
       All the washing is done.
       Points (and coins): You 79 (6), Bea 50 (1), Otis 45 (6), Priya 52 (2)
-      > Enter to go on.
+      > Enter to go on. Or look a, b or c to see a wash again.
 
       """
     expect output_of(first_lines(whole_game, 22) + "look\nquit\n")
@@ -376,7 +378,7 @@ test "after week 3, look shows the week to come, and quitting abandons it" with 
     output = output_of(first_lines(whole_game, 16) + "look\nquit\n")
     expect not output.contains("The final count")
     expect output.ends_with("""
-      > Enter to go on.
+      > Enter to go on. Or look a, b or c to see a wash again.
       Machine A, 0 of 5, Priya's dial
       Machine B, 0 of 5, your dial
       Machine C, 0 of 5, Bea's dial
@@ -386,15 +388,13 @@ test "after week 3, look shows the week to come, and quitting abandons it" with 
         woolly mittens    2 points  soak 1  clean
         nylon shorts      1 point   soak 0  clean
       Points (and coins): You 60 (6), Bea 41 (2), Otis 36 (6), Priya 39 (3)
-      > Enter to go on.
+      > Enter to go on. Or look a, b or c to see a wash again.
       You leave your washing to its fate.
       To play this deal again: --seed 7
 
       """)
   })
 }
-
-const pause = "> Enter to go on.\n"
 
 test "dye lists who holds each color, and asks the same prompt again" with scenarios {
   week = "blouse a\ntowel a\npolo a\nhot\ndone\n"
@@ -453,6 +453,15 @@ test "help has a line for dye, which takes no color" with scenarios {
     output = output_of("help\ndye red\n")
     expect output.contains("\ndye           show which clothes hold the dye\n")
     expect output.contains("(6 coins)\nI didn't follow that. Type \"help\" for the commands.\n")
+  })
+}
+
+test "a wash that's seen again on a terminal has the same colors" with scenarios {
+  with_game(() => {
+    process = start_command("--seed 7", has_terminal: true)
+    process.type_text(first_lines(whole_game, 5) + "look b\nquit\n")
+    expect process.wait_for_exit(1m) == 0
+    expect process.terminal_output().count("  Bea's \u{1b}[38;5;196mred sock\u{1b}[0m ") == 2
   })
 }
 
@@ -595,7 +604,7 @@ test "a handover answers rules, help and nonsense, and go means nothing elsewher
     )
     expect output.contains("(6 coins)\n{unclear}")
     expect output_of("go\n").contains("(6 coins)\n{unclear}")
-    expect friends_output(four_friends, "{friends_week(1)}, go").contains("go on.\n{unclear}")
+    expect friends_output(four_friends, "{friends_week(1)}, go").contains("{pause}{unclear}")
   })
 }
 
@@ -670,7 +679,7 @@ test "at the pause, notes and look go by the washes alone" with scenarios {
   with_game(() => {
     output = friends_output(four_friends, "{friends_week(1)}, notes, look, quit")
     [_, notes, look, quit] =
-      output.split_text("> Enter to go on.\n").list() else panic("the pause didn't ask three times")
+      output.split_text(pause).list() else panic("the pause didn't ask three times")
     expect notes.contains("  red sock          Raj  ")
     expect notes.contains("  summer dress      Ann  ")
     expect notes.contains("  yellow scarf      Ann or Lou  ")
@@ -703,6 +712,19 @@ test "at the pause, and only there, look a shows that wash again" with scenarios
     expect output.contains("{pause}{wash}{pause}{unclear}{pause}\n=== Week 2 of 4 ===\n")
     expect output.contains("{handover("Raj")}{unclear}{handover("Raj")}\nMachine A")
     expect output.contains("(6 coins)\n{unclear}> Add a garment")
+  })
+}
+
+test "help has a line for look a, which shows an empty machine too" with scenarios {
+  moves = "towel a, sock b, trousers c, shirt c, smock a, raincoat b, swimsuit b, blanket b, "
+    + "mittens a, blouse a, hoodie a, cardigan b, hot, hot, cold, done, done"
+  lines = "go, " + moves.replace(", ", ", go, ") + ", go, pull 3, done, go, pull 4, done"
+  with_game(() => {
+    output = friends_output(four_friends, "{lines}, help, look c")
+    expect output.contains(
+      "\nlook a        at the pause after the washes, show that machine's wash again\n"
+    )
+    expect output.contains("{pause}Machine C stands empty.\n{pause}")
   })
 }
 
