@@ -1006,6 +1006,23 @@ test "a terminal's screen and scrollback are cleared, with or without color" wit
   })
 }
 
+const cant_wipe =
+  "red-sock: the output isn't a terminal, so hampers can't be wiped from the screen\n"
+
+test "friends who record their game are warned once, and play as they would in a pipe"
+    with scenarios {
+  with_game(() => {
+    process =
+      start_command("--seed 7 --players Ann,Raj", has_piped_output: true, has_terminal: true)
+    expect becomes_true(1m, () => process.stdout().ends_with(handover("Ann")))
+    expect process.stderr() == cant_wipe
+
+    process.type_text("go\ntowel a\ngo\nquit\n")
+    expect process.wait_for_exit(1m) == 0 and process.stderr() == cant_wipe
+    expect process.stdout() == friends_output("Ann,Raj", "go, towel a, go, quit")
+  })
+}
+
 test "a name with a shade in it is printed as typed on a terminal" with scenarios {
   with_game(() => {
     process = start_command("--seed 7 --players Araminta,peach", has_terminal: true)
