@@ -1023,6 +1023,28 @@ test "friends who record their game are warned once, and play as they would in a
   })
 }
 
+test "friends at a keyboard get a real wipe or a warning, and nobody else is warned"
+    with scenarios {
+  (has_friends, is_typed, has_piped_output) =
+    (each(true, false), each(true, false), each(true, false))
+  (players, input) = if has_friends { ("--players Ann,Raj", "go\nquit\n") } else { ("", "quit\n") }
+  with_game(() => {
+    process = start_command(
+      "--seed 7 {players}",
+      piped_input: if is_typed { none } else { input.bytes },
+      has_piped_output: has_piped_output,
+      has_terminal: true,
+    )
+    if is_typed { process.type_text(input) }
+    expect process.wait_for_exit(1m) == 0
+
+    shown = process.terminal_output().replace("\r", "")
+    is_exposed = has_friends and is_typed and not shown.contains(clear_terminal)
+    expect shown.count("red-sock:") == Int(is_exposed)
+    expect shown.contains(cant_wipe) == is_exposed
+  })
+}
+
 test "a name with a shade in it is printed as typed on a terminal" with scenarios {
   with_game(() => {
     process = start_command("--seed 7 --players Araminta,peach", has_terminal: true)
