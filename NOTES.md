@@ -71,6 +71,8 @@ With `--players`:
   the wipe. At all other times everyone goes by name.
 - If I'm also the next person to play that week, there's no wipe or handover between my turns.
 - A wipe clears a terminal even with `NO_COLOR`. Anywhere else it prints `--- screen wiped ---`.
+- If the input is a terminal and the output isn't, one line on standard error says that hampers can't
+  be wiped. It comes before anything else, and in no other case.
 - After a week's last wipe come all the moves of its last calls, the washes, the tally and one pause.
 - Only computer housemates complain of a stain. Otis's "I know where you keep your whites" keeps its
   "you", since he's speaking to the culprit's owner.

@@ -61,7 +61,12 @@ watches the last calls, the washes and the tally together. Between turns, `look`
 show only what everyone knows. Anyone's `quit` ends the game for all.
 
 **Some terminals keep their scrollback** though a wipe asks them to clear it, so try yours first, or
-agree not to scroll up. In a pipe or a file, a wipe only prints `--- screen wiped ---`.
+agree not to scroll up. At the pause, `look a`, `look b` or `look c` brings back a wash.
+
+Two things leave a hamper on the screen:
+- **Recording the game,** as with `| tee log`. In a pipe or a file, a wipe only prints
+  `--- screen wiped ---`. If you're typing at a terminal, the game warns you of that as it starts.
+- **Ctrl-Z** during a turn, which leaves the screen as it is.
 
 ## What's proved
 The numbers are those of the rules in NOTES.md. The proofs take the cards' numbers (src/deck.stet)
@@ -123,8 +128,9 @@ and that the function which gives a computer housemate its view can't print.
 - Reading commands, and the printed lines: that they show the table, each wash, its culprits, the
   scores and the winner correctly. Tests also read whole games for a garment that you shouldn't
   know of, leave them at every prompt, and play them through the built program.
-- Between friends: the list of names, who keeps the keyboard, and the retelling of missed moves and
-  last calls. Tests read each friend's screens, and what everyone watches, for a secret.
+- Between friends: the list of names, who keeps the keyboard, the retelling of missed moves and last
+  calls, and the warning that hampers can't be wiped. Tests read each friend's screens, and what
+  everyone watches, for a secret.
 - That `dye` changes nothing (rule 14), by playing whole games with it at every prompt and without.
 - That `look a` prints the very lines that the wash did (rule 15), at every pause of whole games.
 - That people who make the computer's moves get the same washes and scores (rule 11).

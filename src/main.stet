@@ -329,6 +329,10 @@ fn main() -> u8 {
   seed = options.seed else Random.below(1_000_000)
   if not roster.is_shared() { return run(seed, roster) }
 
+  if Terminal.is_terminal(:input) and not Terminal.is_terminal(:output) {
+    Log.line("red-sock: the output isn't a terminal, so hampers can't be wiped from the screen")
+  }
+
   // Ctrl-C mustn't leave a hamper on the screen, so it first fails the read that a turn waits for.
   (code, received) = sockets.until_signal([:int, :quit, :term, :hup], 5s, () => run(seed, roster))
   if received is some(signal) { Signals.exit_with_signal(signal) }
