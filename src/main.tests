@@ -1068,3 +1068,21 @@ test "a signal during a turn wipes the screen, and at a handover just ends the g
     expect process.stdout().ends_with("{prompt}{ending}") and process.stderr() == ""
   })
 }
+
+test "Ctrl-C at the last pause prints what Enter does, and then ends the program" with scenarios {
+  with_game(() => {
+    looking = first_lines(whole_game, 22) + "look b\n"
+    process = start_command("NO_COLOR=1 --seed 7", has_terminal: true)
+    process.type_text(looking)
+    expect becomes_true(1m, () => process.stdout().count(pause) == 5)
+    process.signal(:int)
+    expect process.wait_for_exit(1s) == 130
+    expect process.stdout() == output_of("{looking}\n")
+    expect process.stdout().ends_with("You win!\nTo play this deal again: --seed 7\n")
+
+    (_, some(last_week)) = process.stdout().cut_text("=== Week 4") else panic("it never began")
+    wash = last_week.split_text("\n\n").first_where(block => block.starts_with("Machine B runs"))
+      else panic("machine B never ran")
+    expect last_week.contains("{pause}{wash}\n{pause}\n=== The final count ===\n")
+  })
+}
