@@ -247,7 +247,10 @@ fn Session.end_week(edit self) {
 
 fn play(seed: Int, roster: Roster) {
   // A game is finished once its three machines have run four times, unless the input can't be read.
-  claim succeeds == (Game.run_machine.calls.size == 12 and io.Reader.read_line never failed)
+  // A read that a signal cancels doesn't count as that.
+  claim succeeds
+    == (Game.run_machine.calls.size == 12
+      and every io.Reader.read_line(_, _) failed error { error.reason == :canceled })
 
   // A finished game is counted once. Any other turns up nobody's cards, and has no winner.
   claim report.final_lines.calls.size == Int(succeeds)

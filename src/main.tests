@@ -1086,3 +1086,38 @@ test "Ctrl-C at the last pause prints what Enter does, and then ends the program
     expect last_week.contains("{pause}{wash}\n{pause}\n=== The final count ===\n")
   })
 }
+
+// Stops a game at one of its prompts, and returns all that it printed.
+fn stopped_at(printed: Str, arguments: Str, input: Str, signal: unix.SignalKind) -> Text {
+  process = start_command(arguments)
+  process.type_text(input)
+  expect becomes_true(1m, () => process.stdout() == printed)
+  process.signal(signal)
+  expect process.wait_for_exit(1s) == Int(signal.exit_code()) and process.stderr() == ""
+  process.stdout()
+}
+
+test "wherever a signal comes, there's a final count exactly if every wash has run" with scenarios {
+  set_time_limit(120s)
+  players = each("", "Ann,Raj")
+  roster = if players == "" { Roster.alone() } else { Roster.parse(players) }
+  arguments = "--seed 3" + if players == "" { "" } else { " --players {players}" }
+  input = played_directly(3, roster: roster).input
+  with_game(() => {
+    finished = run_command(arguments, input: input).stdout
+    expect finished.count("=== The final count ===") == 1
+    for answered, printed in screens_at_prompts(finished) {
+      wiping = if roster.is_shared() and printed.ends_with(")\n") { wiped } else { "" }
+      expected = if shows_every_wash(printed) { finished } else { printed + wiping }
+      signals: List<unix.SignalKind> = if printed.ends_with(pause) {
+        [:int, :quit, :term, :hup]
+      } else {
+        [:int]
+      }
+
+      for signal in signals {
+        expect stopped_at(printed, arguments, first_lines(input, answered), signal) == expected
+      }
+    }
+  })
+}
