@@ -16,8 +16,8 @@ line reads "1500 in somebody's red sock". It reads the same if a player is calle
    blamed falsely. The culprit is the garment that lost the most of that dye in that load.
 6. I pay the listed price and never go into debt, and a move that's refused changes nothing.
 7. A game never gets stuck: whoever's turn it is has a move that ends it.
-8. A game whose last wash has run ends with its final count, printed once, whether I go on, quit or
-   run out of input.
+8. A game whose last wash has run ends with its final count, printed once, whether I go on, quit,
+   press Ctrl-C or run out of input.
 9. Leaving before then turns up nobody's cards and names no winner.
 10. Nobody sees another's secrets. From my `go` to the next wipe, the screen shows only what I may
     know. At all other times it shows only what everyone knows.
@@ -61,6 +61,8 @@ The game's `rules` command gives the rules of play. These aren't in it, or in RE
 - Equal totals share the win.
 - Quitting, or the end of the input, exits with 0. At the pause after the last wash, it prints just
   what Enter does. Any earlier, it abandons the game. Nothing is saved.
+- At that last pause, Ctrl-C prints just what Enter does too, and the program then ends by the signal.
+  The other signals to stop (Ctrl-\, TERM and HUP) do the same. Any earlier, there's no count.
 - An error in reading the input exits with 2 and no final count, even at that last pause.
 
 With `--players`:
@@ -82,6 +84,6 @@ With `--players`:
   `notes` and `dye` go by the washes alone, even if everyone has inspected a card. A move is refused,
   and so is Enter at a handover.
 - Anyone's `quit` ends the game for all. A game that ends during a person's turn wipes the screen
-  first, even at an error in reading the input, or at Ctrl-C or another signal to stop. A signal prints
-  nothing more. Any closing line repeats `--players`.
+  first, even at an error in reading the input, or at Ctrl-C or another signal to stop. Before the last
+  pause, a signal prints nothing more. Any closing line repeats `--players`.
 - A name is never colored, so a shade that's spelled just like one, such as `peach`, isn't either.

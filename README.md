@@ -66,6 +66,7 @@ agree not to scroll up. At the pause, `look a`, `look b` or `look c` brings back
 Two things leave a hamper on the screen:
 - **Recording the game,** as with `| tee log`. In a pipe or a file, a wipe only prints
   `--- screen wiped ---`. If you're typing at a terminal, the game warns you of that as it starts.
+  Use `tee -i`, or Ctrl-C stops `tee` too, before the final count can reach it.
 - **Ctrl-Z** during a turn, which leaves the screen as it is.
 
 ## What's proved
@@ -99,8 +100,9 @@ otherwise, reading what you type and printing the right words are only tested.
 7. **No dead ends.** Whoever's turn it is has a free move that ends it, and every dial is set before
    its machine runs. The referee never crashes on a move or a wash.
 8. **The final count.** Once all twelve washes have run, the final count is drawn up exactly once,
-   whether you go on, quit or run out of input. Ctrl-C at the last pause, or an error in reading the
-   input, still ends the game without it.
+   whether you go on, quit or run out of input, or a signal cuts the last pause short. That Ctrl-C
+   there does so, and doesn't just kill the program, is only tested. An error in reading the input
+   still ends the game without a count.
 9. **Leaving early.** A game that ends any sooner has no count, and turns up nobody's wardrobe.
 10. **Friends' secrets.** The screen is given a friend's view only on their own turn, between their
     `go` and the next wipe. At other times it's given the public view, which has no hamper, no card's
@@ -127,7 +129,7 @@ and that the function which gives a computer housemate its view can't print.
   none of it away.
 - Reading commands, and the printed lines: that they show the table, each wash, its culprits, the
   scores and the winner correctly. Tests also read whole games for a garment that you shouldn't
-  know of, leave them at every prompt, and play them through the built program.
+  know of, leave them or press Ctrl-C at every prompt, and play them through the built program.
 - Between friends: the list of names, who keeps the keyboard, the retelling of missed moves and last
   calls, and the warning that hampers can't be wiped. Tests read each friend's screens, and what
   everyone watches, for a secret.

@@ -231,6 +231,9 @@ fn Session.end_week(edit self) {
   claim identical(self, Session { ..old self, input: @input })
 
   claim (fails io.Error(_)) == io.Reader.read_line failed
+  claim if fails io.Error(error) {
+    every io.Reader.read_line(_, _) failed cause { cause.reason == error.reason }
+  }
 
   view = view_for(@game, @roster.watcher())
   print(@roster, ["", report.dye_heading] + report.dye_lines(view.board.dyes))
@@ -243,6 +246,36 @@ fn Session.end_week(edit self) {
       else => answer(typed, view, @roster)
     }
   }
+}
+
+fn print_replay(seed: Int, roster: Roster) {
+  players = if roster.is_shared() { " --players {roster.players.join(",")}" } else { "" }
+  Console.print("To play this deal again: --seed {seed}{players}")
+}
+
+// After the last wash there's no game left to abandon, so leaving is the same as going on, even by
+// a signal.
+fn Session.end_game(edit self, seed: Int) {
+  proved require @game.board.turn() == :over
+
+  claim succeeds == every io.Reader.read_line(_, _) failed error { error.reason == :canceled }
+
+  @end_week() catch e {
+    if e is io.Error(error) and error.reason != :canceled { fail error }
+  }
+
+  standings = Seat.all.map(seat => @game.standing(seat))
+  count = report.final_lines(standings, @game.board.dyes, @roster, @roster.watcher())
+  print(@roster, ["", "=== The final count ==="] + count)
+  print_replay(seed, @roster)
+}
+
+// Puts off Ctrl-C, or another signal to stop, until the work is done. The signal cancels the read
+// that the work waits for, and ends the program when main returns.
+fn until_stopped<R, E>(work: fn() -> R fails E) -> R fails E {
+  (outcome, received) = sockets.until_signal([:int, :quit, :term, :hup], 5s, work)
+  if received is some(signal) { Signals.exit_with_signal(signal) }
+  outcome
 }
 
 fn play(seed: Int, roster: Roster) {
@@ -297,29 +330,25 @@ fn play(seed: Int, roster: Roster) {
       }
     }
 
-    session.end_week() catch Left(left) {
-      // After the last wash there's no game left to abandon, so leaving is the same as going on.
-      if session.game.board.turn() != :over { fail left }
-    }
+    if week < weeks { session.end_week() }
   }
 
-  standings = Seat.all.map(seat => session.game.standing(seat))
-  count = report.final_lines(standings, session.game.board.dyes, roster, roster.watcher())
-  print(roster, ["", "=== The final count ==="] + count)
+  until_stopped(() => session.end_game(seed))
 }
 
 // Returns the exit code.
 fn run(seed: Int, roster: Roster) -> u8 {
   play(seed, roster) catch e {
     match e {
-      Left(_) => Console.print("You leave your washing to its fate.")
+      Left(_) => {
+        Console.print("You leave your washing to its fate.")
+        print_replay(seed, roster)
+      }
       io.Error(error) if error.reason == :canceled => return 2  // A signal needs no message.
       io.Error(error) => return io.report(2, "red-sock: {error}")
     }
   }
 
-  players = if roster.is_shared() { " --players {roster.players.join(",")}" } else { "" }
-  Console.print("To play this deal again: --seed {seed}{players}")
   0
 }
 
@@ -337,7 +366,5 @@ fn main() -> u8 {
   }
 
   // Ctrl-C mustn't leave a hamper on the screen, so it first fails the read that a turn waits for.
-  (code, received) = sockets.until_signal([:int, :quit, :term, :hup], 5s, () => run(seed, roster))
-  if received is some(signal) { Signals.exit_with_signal(signal) }
-  code
+  until_stopped(() => run(seed, roster))
 }
