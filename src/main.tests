@@ -537,6 +537,16 @@ test "a bad list of players is refused, and nothing else is printed" with scenar
   })
 }
 
+test "nobody can be called somebody, though a longer name may begin with it" with scenarios {
+  with_game(() => {
+    outcome = run_command("--players Ann,SomeBody")
+    expect outcome.exit_code == 2 and outcome.stdout == ""
+    expect outcome.stderr == "red-sock: --players can't call anyone \"somebody\" (see --help)\n"
+    expect friends_output("somebodys,Ann", "quit")
+      .ends_with(handover("somebodys") + goodbye_to("somebodys,Ann"))
+  })
+}
+
 test "the welcome names all four housemates, and the first is asked for go" with scenarios {
   with_game(() => {
     for (players, house) in [
