@@ -169,3 +169,18 @@ test "a final count that everyone watches goes by their names" {
     """
   expect final_lines(standings[..1], Dyes.new(), roster, none).last() == "Alexandria wins."
 }
+
+// Any word that stands in for a name is found in the lines themselves, so there's no list to keep.
+test "whatever a player is called, dye never seems to give them a garment that isn't theirs" {
+  var view = after_washing(Wash(Dyes.new(), [], :cold))
+  view.owners[Int(Garment.jeans)] = :you
+  view.owners[Int(Garment.scarf)] = :otis
+  words = holder_lines(view, alone).join(" ").split_in(ascii_set(" '")).map(word => "{word}")
+  for word in Set.of(words) {
+    for name in [word, word.upper_ascii()] {
+      roster = Roster.parse("Ann,{name}") catch _ { continue }
+      theirs = " in {name.lower_ascii()}'s "
+      expect holder_lines(view, roster).filter(line => line.lower_ascii().contains(theirs)) == []
+    }
+  }
+}
