@@ -1,11 +1,5 @@
 # Notes
 
-## Open question
-Is "somebody's" right for a garment whose owner is still a secret? The ticket for `dye` asks for
-every garment that holds dye, and whose it is. But the sock, the jeans and the scarf hold dye before
-anyone has seen them, and naming their owners would break rules 3 and 10. So those rules win, and the
-line reads "1500 in somebody's red sock". It reads the same if a player is called `somebody`.
-
 ## Rules that must always hold
 1. Dye is never made or lost. Each drop is in a garment, or has been counted as rinsed away.
 2. I get all my own garments back after every wash, and nobody else can play or pull them.
@@ -54,7 +48,7 @@ The game's `rules` command gives the rules of play. These aren't in it, or in RE
 - Under each color, `dye` lists every garment with a drop or more of it, stained or not. The most
   drops come first, and equal amounts keep the order of `notes`.
 - `dye` names an owner exactly when `notes` would give just one name, so also by elimination. That
-  still holds at the pause after the last wash.
+  still holds at the pause after the last wash. An owner who's still a secret is "somebody".
 - At a pause, `look a`, `look b` or `look c` repeats that machine's lines from the week just washed,
   with any complaint but without the last calls. It's free. At any other prompt it isn't understood.
 - After the last wash, `look` prints "All the washing is done." and the points, and no machines.

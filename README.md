@@ -51,7 +51,8 @@ A terminal shows the shades in color, unless `NO_COLOR` is set.
 
 ## Playing with friends
 `--players` names two to four people, who take the seats of You, Bea, Otis and Priya in that order.
-A name is 1 to 10 letters from A to Z. Ignoring case, it can't be "you" or anyone else's in the game.
+A name is 1 to 10 letters from A to Z. Ignoring case, it can't be "you", "somebody" or anyone
+else's in the game.
 
     > Pass the keyboard to Raj, who types "go".
 

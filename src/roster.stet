@@ -8,6 +8,7 @@ pub table BadList | message: LogLine {
   wrong_count     | "needs two to four names, as in Ann,Raj"
   bad_name        | "has a name that isn't 1 to 10 letters from A to Z"
   named_you       | "can't call anyone \"you\""
+  named_somebody  | "can't call anyone \"somebody\""
   name_taken      | "has a name twice, or that of a computer housemate in this game"
 }
 
@@ -21,6 +22,7 @@ pub fn Roster.parse(list: Str) -> Roster {
 
   names = Set.of(Seat.all.map(seat => roster.name(seat).lower_ascii()))
   if names.has("you") { fail BadList.named_you }
+  if names.has("somebody") { fail BadList.named_somebody }
   if names.size < Seat.all.size { fail BadList.name_taken }
   roster
 }

@@ -15,6 +15,7 @@ test "a name is free unless someone in this game has it" {
   expect Roster.parse("Priya,Otis,Bea,Ann").names() == "Priya Otis Bea Ann"
   expect Roster.parse(each("Ann,ann", "otis,Raj", "Ann,Raj,PRIYA")) fails :name_taken
   expect Roster.parse(each("You,Raj", "Ann,yOU")) fails :named_you
+  expect Roster.parse(each("somebody,Ann", "Ann,Raj,Kim,SOMEBODY")) fails :named_somebody
 }
 
 test "a list has two to four names, of 1 to 10 letters" {
