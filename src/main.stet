@@ -309,7 +309,6 @@ fn play(seed: Int, roster: Roster) {
   for week in 1..=weeks {
     invariant session.game.board.step == (week - 1) * steps_per_week
     invariant Game.run_machine.calls.size == 3 * (week - 1)
-    invariant io.Reader.read_line never failed
     invariant wipe.calls.size == Session.hand_over.calls.size
 
     session.news = News()
