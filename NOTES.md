@@ -55,8 +55,8 @@ The game's `rules` command gives the rules of play. These aren't in it, or in RE
 - Equal totals share the win.
 - Quitting, or the end of the input, exits with 0. At the pause after the last wash, it prints just
   what Enter does. Any earlier, it abandons the game. Nothing is saved.
-- At that last pause, Ctrl-C prints just what Enter does too, and the program then ends by the signal.
-  The other signals to stop (Ctrl-\, TERM and HUP) do the same. Any earlier, there's no count.
+- At that last pause, Ctrl-C prints just what Enter does too, and the program then ends by the
+  signal. The other signals to stop (Ctrl-\, TERM and HUP) do the same.
 - An error in reading the input exits with 2 and no final count, even at that last pause.
 
 With `--players`:

@@ -332,6 +332,7 @@ fn play(seed: Int, roster: Roster) {
     if week < weeks { session.end_week() }
   }
 
+  // A game alone catches no signal before this, so that Ctrl-C abandons it at once.
   until_stopped(() => session.end_game(seed))
 }
 

@@ -789,6 +789,13 @@ test "wherever friends leave, a turn is wiped first, and only a finished game is
   })
 }
 
+// With no players, it's a game alone.
+fn roster_and_arguments(seed: Int, players: Str) -> (Roster, Text) {
+  if players == "" { return (Roster.alone(), "--seed {seed}") }
+
+  (Roster.parse(players), "--seed {seed} --players {players}")
+}
+
 // Takes each answer to "dye", and the prompt that it repeats, out of a game's output. Returns the
 // rest of the lines, and the answers.
 fn without_dye_lists(output: Str) -> (List<Str>, List<List<Str>>) {
@@ -813,8 +820,7 @@ fn without_dye_lists(output: Str) -> (List<Str>, List<List<Str>>) {
 test "dye adds up at every prompt, and the game goes on as if nobody had asked" with scenarios {
   set_time_limit(120s)
   (seed, players) = each((1, ""), (2, "Ann,Raj"))
-  roster = if players == "" { Roster.alone() } else { Roster.parse(players) }
-  arguments = "--seed {seed}" + if players == "" { "" } else { " --players {players}" }
+  (roster, arguments) = roster_and_arguments(seed, players)
   input = played_directly(seed, roster: roster).input
   asking = input.lines().map(line => "dye\n{line}\n").join("")
   with_game(() => {
@@ -844,8 +850,7 @@ test "each wash can be seen again at its pause, just as it was, and nothing else
     with scenarios {
   set_time_limit(120s)
   (seed, players) = each((7, ""), (8, ""), (9, "Ann,Raj"), (10, "Bea,Alexandria,q"))
-  roster = if players == "" { Roster.alone() } else { Roster.parse(players) }
-  arguments = "--seed {seed}" + if players == "" { "" } else { " --players {players}" }
+  (roster, arguments) = roster_and_arguments(seed, players)
   input = played_directly(seed, roster: roster).input
   with_game(() => {
     plain = run_command(arguments, input: input).stdout
@@ -1110,8 +1115,7 @@ fn stopped_at(printed: Str, arguments: Str, input: Str, signal: unix.SignalKind)
 test "wherever a signal comes, there's a final count exactly if every wash has run" with scenarios {
   set_time_limit(120s)
   players = each("", "Ann,Raj")
-  roster = if players == "" { Roster.alone() } else { Roster.parse(players) }
-  arguments = "--seed 3" + if players == "" { "" } else { " --players {players}" }
+  (roster, arguments) = roster_and_arguments(3, players)
   input = played_directly(3, roster: roster).input
   with_game(() => {
     finished = run_command(arguments, input: input).stdout
