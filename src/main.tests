@@ -6,40 +6,113 @@ import ./deck { Garment }
 
 fn with_game(scene: fn()) { scenarios.run(main, autostart: false, scene) }
 
-const pause = "> Enter to go on. Or look a, b or c to see a wash again.\n"
+// A game's command line. With no players, it's a game alone.
+data Setup { seed: Int = 7, players: Text = "" }
 
 // With seed 7 you lead, with the towel, the smock, the mittens and the shorts in your hamper.
-fn output_of(input: Str, seed: Int = 7) -> Text {
-  outcome = run_command("--seed {seed}", input: input)
+const alone = Setup {}
+const two_friends = Setup { players: "Ann,Raj" }
+const four_friends = Setup { players: "Ann,Raj,Kim,Lou" }
+
+fn Setup.arguments(self) -> Text {
+  if @players == "" { "--seed {@seed}" } else { "--seed {@seed} --players {@players}" }
+}
+
+fn Setup.roster(self) -> Roster {
+  if @players == "" { Roster.alone() } else { Roster.parse(@players) }
+}
+
+// The lines to type are always written with commas between them, and "Enter" for an empty one, as
+// in "towel a, Enter, quit". Nothing between two commas is no line at all.
+fn each_line(lines: Str) -> List<Str> { lines.split_text(", ").filter(line => line != "") }
+
+fn first_lines(lines: Str, count: Size) -> Text { each_line(lines)[..count].join(", ") }
+
+fn keystrokes(lines: Str) -> Text {
+  each_line(lines).map(line => if line == "Enter" { "\n" } else { "{line}\n" }).join("")
+}
+
+// Opens a turn for each of these moves.
+fn with_go(moves: Str) -> Text { each_line(moves).map(move => "go, {move}").join(", ") }
+
+// Types the lines and then ends the input. Returns all that was printed.
+fn Setup.output_of(self, lines: Str) -> Text {
+  outcome = run_command(@arguments(), input: keystrokes(lines))
   expect outcome.exit_code == 0 and outcome.stderr == ""
   outcome.stdout
 }
 
+const pause = "> Enter to go on. Or look a, b or c to see a wash again.\n"
+const unclear = "I didn't follow that. Type \"help\" for the commands.\n"
+const wiped = "--- screen wiped ---\n"
+
+fn handover(name: Str) -> Text { "> Pass the keyboard to {name}, who types \"go\".\n" }
+
+fn Setup.replay_line(self) -> Text { "To play this deal again: {@arguments()}\n" }
+
+fn Setup.goodbye(self) -> Text { "You leave your washing to its fate.\n{@replay_line()}" }
+
+// A whole game for `alone`. Each week's last line answers its pause.
+const whole_game = "towel a, smock a, mittens a, hot, done, done, "
+  + "dress c, towel c, smock c, done, done, "
+  + "dress c, towel c, smock c, hot, done, done, "
+  + "dress b, smock b, mittens b, hot, done, done"
+
+const to_last_pause = first_lines(whole_game, 22)
+
+const last_calls = "done, done, done, done"
+
+const friends_moves: List<Text> = [
+  "towel a, sock b, trousers c, shirt c, smock a, raincoat b, swimsuit b, blanket c, "
+    + "mittens a, blouse a, hoodie a, cardigan c, hot, hot, cold",
+  "sock a, trousers b, shirt b, dress c, raincoat a, sheet b, blanket b, towel c, "
+    + "blouse b, hoodie a, cape c, smock c, hot, cold, hot",
+  "trousers b, shirt c, dress c, blouse b, sheet b, blanket a, towel c, tee b, "
+    + "swimsuit b, boxers a, smock c, sock c, cold, cold, hot",
+  "jeans c, dress b, blouse a, polo a, shirt a, smock b, bathrobe a, vest a, "
+    + "blanket b, mittens b, tee c, swimsuit b, cold, hot, cold",
+]
+
+// Returns what `four_friends` type, up to this week's pause.
+fn friends_to_pause(week: Int) -> Text {
+  friends_moves[..week].map(moves => with_go("{moves}, {last_calls}")).join(", Enter, ")
+}
+
+// In this deal, `pink_week` stains three garments by its pause.
+const pink_friends = Setup { ..four_friends, seed: 3 }
+
+const pink_week = with_go(
+  "bathrobe c, sock a, trousers a, scarf b, blouse a, polo b, jeans b, boxers b, smock c, "
+    + "vest a, hanky b, tee c, hot, cold, hot, {last_calls}"
+)
+
 fn typed(move: Move) -> Text {
   match move {
-    :add(garment, machine) => "{garment.name} {machine.name}\n"
-    :dial(temperature) => "{temperature}\n"
-    :done => "\n"
-    :inspect(number) => "inspect {number}\n"
-    :pull(number) => "pull {number}\n"
+    :add(garment, machine) => "{garment.name} {machine.name}"
+    :dial(temperature) => "{temperature}"
+    :done => "Enter"
+    :inspect(number) => "inspect {number}"
+    :pull(number) => "pull {number}"
   }
 }
 
 // A game that was played directly, with the lines to type for it, its wash reports and its moves.
-data Played { game: Game, input: Text, reports: List<Text>, moves: List<(Seat, Move)> }
+data Played { game: Game, lines: Text, reports: List<Text>, moves: List<(Seat, Move)> }
 
-// `asides` are typed before each move, and before each "go".
-fn played_directly(seed: Int, asides: Str = "", roster: Roster = Roster.alone()) -> Played {
-  var game = Game(seed), theirs = random.stream(seed, 1), yours = random.new(0), input = ""
-  var reports = List<Text>(), moves = List<(Seat, Move)>(), at_keyboard = roster.watcher()
+// `asides` are typed before each of the other lines.
+fn Setup.played_directly(self, asides: Str = "") -> Played {
+  roster = @roster()
+  var game = Game(@seed), theirs = random.stream(@seed, 1), yours = random.new(0)
+  var lines = List<Text>(), reports = List<Text>(), moves = List<(Seat, Move)>()
+  var at_keyboard = roster.watcher()
   while game.board.turn() != :over {
     if game.board.turn() is :decide(seat, _) {
       edit rng = if roster.is_person(seat) { yours } else { theirs }
       move = housemate.choose(game.view(seat), edit rng)
       if roster.is_person(seat) {
-        if seat != at_keyboard { input += asides + "go\n" }
+        if seat != at_keyboard { lines.push("go") }
         at_keyboard = seat
-        input += asides + typed(move)
+        lines.push(typed(move))
       }
 
       game.play(move)
@@ -49,26 +122,25 @@ fn played_directly(seed: Int, asides: Str = "", roster: Roster = Roster.alone())
       wash = game.run_machine()
       view = view_for(game, roster.watcher())
       reports.push(report.wash_lines(view, roster, machine, wash).join("\n"))
-      if game.board.step % steps_per_week == 0 { input += asides + "\n" }
+      if game.board.step % steps_per_week == 0 { lines.push("Enter") }
     }
   }
 
-  Played { game, input, reports, moves }
+  Played { game, lines: lines.map(line => "{asides}, {line}").join(", "), reports, moves }
 }
 
 test "a whole game that's typed in goes as it does when it's played directly" with scenarios {
   set_time_limit(120s)
-  seed = each(1, 2, 3)
-  Played { game, input, reports, .. } = played_directly(seed)
+  setup = Setup { seed: each(1, 2, 3) }
+  Played { game, lines, reports, .. } = setup.played_directly()
   standings = Seat.all.map(seat => game.standing(seat))
   ending = report.final_lines(standings, game.board.dyes, Roster.alone(), :you).join("\n")
   with_game(() => {
-    outcome = run_command("--seed {seed}", input: input)
-    expect outcome.exit_code == 0
-    expect outcome.stdout.ends_with("{ending}\nTo play this deal again: --seed {seed}\n")
-    expect outcome.stdout.count("Where the dye is") == 4
+    output = setup.output_of(lines)
+    expect output.ends_with("{ending}\n{setup.replay_line()}")
+    expect output.count("Where the dye is") == 4
     for week in reports.chunks(3) {
-      expect outcome.stdout.contains("\n\n{week.join("\n\n")}\n\nWhere the dye is\n")
+      expect output.contains("\n\n{week.join("\n\n")}\n\nWhere the dye is\n")
     }
   })
 }
@@ -135,10 +207,10 @@ fn Onlooker.read(edit self, line: Str) {
 
 test "no line names another's garment, unless you paid to see it or it's washed" with scenarios {
   set_time_limit(120s)
-  seed = each(4, 5, 6, 7)
-  Played { game, input, .. } = played_directly(seed, asides: "look\nnotes\ndye\n")
+  setup = Setup { seed: each(4, 5, 6, 7) }
+  Played { game, lines, .. } = setup.played_directly(asides: "look, notes, dye")
   with_game(() => {
-    output = run_command("--seed {seed}", input: input).stdout
+    output = setup.output_of(lines)
     (during, some(_)) = output.trim_prefix(guide.welcome(Roster.alone()))
         .cut_text("=== The final count ===")
       else panic("the game didn't end")
@@ -149,7 +221,7 @@ test "no line names another's garment, unless you paid to see it or it's washed"
 
 test "the others' cards are announced face down" with scenarios {
   with_game(() => {
-    expect output_of("towel a\n").contains("""
+    expect alone.output_of("towel a").contains("""
       You put your hotel towel in machine A (#1).
       Bea puts something in machine B (#2).
       Otis puts something in machine C (#3).
@@ -161,13 +233,13 @@ test "the others' cards are announced face down" with scenarios {
 test "a mistake is explained, and costs neither a coin nor the turn" with scenarios {
   with_game(() => {
     prompt = "> Add a garment, as in \"towel a\". Or inspect N, pull N, help. (6 coins)\n"
-    output = output_of("sock a\nhot\ninspect 1\nspin\ntowel a\n")
+    output = alone.output_of("sock a, hot, inspect 1, spin, towel a")
     expect output.contains(
       [
         "That isn't in your hamper.\n",
         "It isn't the time for that.\n",
         "No machine has a card with that number.\n",
-        "I didn't follow that. Type \"help\" for the commands.\n",
+        unclear,
         "You put your hotel towel in machine A (#1).\n",
       ].join(prompt)
     )
@@ -176,7 +248,7 @@ test "a mistake is explained, and costs neither a coin nor the turn" with scenar
 
 test "another's card stays face down until you pay to see it" with scenarios {
   with_game(() => {
-    (before, some(after)) = output_of("towel a\ninspect 2\nlook\n").cut_text("You pay 1")
+    (before, some(after)) = alone.output_of("towel a, inspect 2, look").cut_text("You pay 1")
       else panic("nothing was inspected")
     expect before.contains("#2 Bea's, face down") and not before.contains("#2 Bea's ")
     expect after.contains("#2 Bea's ") and after.contains("#3 Otis's, face down")
@@ -186,7 +258,7 @@ test "another's card stays face down until you pay to see it" with scenarios {
 
 test "you can pull a garment out and play it elsewhere" with scenarios {
   with_game(() => {
-    output = output_of("towel a\npull 1\ntowel c\n")
+    output = alone.output_of("towel a, pull 1, towel c")
     expect output.contains("You pay 2 and pull #1 out.\n")
     expect output.contains("You put your hotel towel in machine C (#5).\n")
   })
@@ -194,8 +266,8 @@ test "you can pull a garment out and play it elsewhere" with scenarios {
 
 test "you can't pull another's card, pay to see your own, or overspend" with scenarios {
   with_game(() => {
-    (_, some(after)) = output_of(
-      "towel a\npull 2\ninspect 1\ninspect 2\ninspect 3\ninspect 4\nsmock a\npull 1\npull 5\n"
+    (_, some(after)) = alone.output_of(
+      "towel a, pull 2, inspect 1, inspect 2, inspect 3, inspect 4, smock a, pull 1, pull 5"
     ).cut_text("(#4).\n") else panic("the first round wasn't played")
     expect after.contains("(6 coins)\nYou can only pull out your own.\n")
     expect after.contains("(6 coins)\nYou already know what that is.\n")
@@ -205,17 +277,16 @@ test "you can't pull another's card, pay to see your own, or overspend" with sce
 
 test "between weeks, a move is refused and only Enter goes on" with scenarios {
   with_game(() => {
-    week = "towel a\nsmock b\nmittens c\nhot\n\n"
+    week = "towel a, smock b, mittens c, hot, Enter"
     refused = "{pause}It isn't the time for that.\n"
-    expect output_of("{week}dress a\ninspect 1\n\n")
+    expect alone.output_of("{week}, dress a, inspect 1, Enter")
       .contains("{refused}{refused}{pause}\n=== Week 2 of 4 ===\n")
   })
 }
 
-// Plays alone up to a pause, and returns the culprits of that week's wash in this machine. `lines`
-// has commas between the lines that are typed.
+// Plays alone up to a pause, and returns the culprits of that week's wash in this machine.
 fn culprits_in(machine: Machine, seed: Int, lines: Str) -> List<Text> {
-  output = output_of(lines.replace(", ", "\n") + "\n", seed)
+  output = Setup { seed }.output_of(lines)
   wash = output.split_text("\n\n")
       .list()
       .last_where(block => block.starts_with("Machine {machine.letter} runs"))
@@ -265,32 +336,22 @@ test "a stain of three colors has its culprits in the order red, blue, yellow" w
 
 test "the seed, which would give the deal away, is printed only as you leave" with scenarios {
   with_game(() => {
-    output = run_command("--seed 987654", input: "rules\nhelp\nlook\nnotes\n").stdout
+    output = Setup { seed: 987654 }.output_of("rules, help, look, notes")
     expect output.count("987654") == 1 and output.ends_with("--seed 987654\n")
   })
 }
 
 test "quitting, or the end of the input, leaves politely" with scenarios {
   with_game(() => {
-    goodbye = "(6 coins)\nYou leave your washing to its fate.\nTo play this deal again: --seed 7\n"
-    expect output_of(each("", "quit\ntowel a\n", "rules\nhelp\nnotes\n")).ends_with(goodbye)
+    lines = each("", "quit, towel a", "rules, help, notes")
+    expect alone.output_of(lines).ends_with("(6 coins)\n{alone.goodbye()}")
   })
-}
-
-// A whole game with seed 7. Each week's last line answers its "Enter to go on."
-const whole_game = "towel a\nsmock a\nmittens a\nhot\ndone\ndone\n"
-  + "dress c\ntowel c\nsmock c\ndone\ndone\n"
-  + "dress c\ntowel c\nsmock c\nhot\ndone\ndone\n"
-  + "dress b\nsmock b\nmittens b\nhot\ndone\ndone\n"
-
-fn first_lines(input: Str, count: Size) -> Text {
-  input.lines()[..count].map(line => "{line}\n").join("")
 }
 
 test "leaving after the last wash prints just what going on does" with scenarios {
   set_time_limit(120s)
   with_game(() => {
-    finished = output_of(whole_game)
+    finished = alone.output_of(whole_game)
     expect finished.ends_with("""
       > Enter to go on. Or look a, b or c to see a wash again.
 
@@ -308,23 +369,19 @@ test "leaving after the last wash prints just what going on does" with scenarios
       To play this deal again: --seed 7
 
       """)
-    for leaving in ["quit\n", "q\n", ""] {
-      expect output_of(first_lines(whole_game, 22) + leaving) == finished
+    for leaving in ["quit", "q", ""] {
+      expect alone.output_of("{to_last_pause}, {leaving}") == finished
     }
   })
 }
 
 test "quitting at the very last call runs no machine, and names no winner" with scenarios {
   with_game(() => {
-    (_, some(week)) = output_of(first_lines(whole_game, 21) + "quit\n").cut_text("=== Week 4")
+    (_, some(week)) = alone.output_of("{first_lines(whole_game, 21)}, quit").cut_text("=== Week 4")
       else panic("the last week didn't begin")
     expect not week.contains("The door opens") and not week.contains("The final count")
-    expect week.ends_with("""
-      > Last call: Enter to wash. Or inspect N, pull N, help. (6 coins)
-      You leave your washing to its fate.
-      To play this deal again: --seed 7
-
-      """)
+    last_call = "> Last call: Enter to wash. Or inspect N, pull N, help. (6 coins)\n"
+    expect week.ends_with(last_call + alone.goodbye())
   })
 }
 
@@ -345,15 +402,14 @@ fn shows_every_wash(printed: Str) -> Bool {
 
 test "wherever you leave, there's a final count exactly if every wash has run" with scenarios {
   set_time_limit(120s)
-  (seed, leaving) = each((1, "quit\n"), (2, ""))
-  input = played_directly(seed).input
-  goodbye = "You leave your washing to its fate.\nTo play this deal again: --seed {seed}\n"
+  (setup, leaving) = each((Setup { seed: 1 }, "quit"), (Setup { seed: 2 }, ""))
+  lines = setup.played_directly().lines
   with_game(() => {
-    finished = output_of(input, seed)
+    finished = setup.output_of(lines)
     expect finished.count("=== The final count ===") == 1
     for answered, printed in screens_at_prompts(finished) {
-      expected = if shows_every_wash(printed) { finished } else { printed + goodbye }
-      expect output_of(first_lines(input, answered) + leaving, seed) == expected
+      expected = if shows_every_wash(printed) { finished } else { printed + setup.goodbye() }
+      expect setup.output_of("{first_lines(lines, answered)}, {leaving}") == expected
     }
   })
 }
@@ -365,20 +421,18 @@ test "after the last wash, look says that the washing is done" with scenarios {
     answer = """
       All the washing is done.
       Points (and coins): You 79 (6), Bea 50 (1), Otis 45 (6), Priya 52 (2)
-      > Enter to go on. Or look a, b or c to see a wash again.
 
       """
-    expect output_of(first_lines(whole_game, 22) + "look\nquit\n")
-      == output_of(whole_game).replace(ending, answer + ending)
+    expect alone.output_of("{to_last_pause}, look, quit")
+      == alone.output_of(whole_game).replace(ending, answer + pause + ending)
   })
 }
 
 test "after week 3, look shows the week to come, and quitting abandons it" with scenarios {
   with_game(() => {
-    output = output_of(first_lines(whole_game, 16) + "look\nquit\n")
+    output = alone.output_of("{first_lines(whole_game, 16)}, look, quit")
     expect not output.contains("The final count")
-    expect output.ends_with("""
-      > Enter to go on. Or look a, b or c to see a wash again.
+    answer = """
       Machine A, 0 of 5, Priya's dial
       Machine B, 0 of 5, your dial
       Machine C, 0 of 5, Bea's dial
@@ -388,16 +442,15 @@ test "after week 3, look shows the week to come, and quitting abandons it" with 
         woolly mittens    2 points  soak 1  clean
         nylon shorts      1 point   soak 0  clean
       Points (and coins): You 60 (6), Bea 41 (2), Otis 36 (6), Priya 39 (3)
-      > Enter to go on. Or look a, b or c to see a wash again.
-      You leave your washing to its fate.
-      To play this deal again: --seed 7
 
-      """)
+      """
+    expect output.ends_with(pause + answer + pause + alone.goodbye())
   })
 }
 
 test "dye lists who holds each color, and asks the same prompt again" with scenarios {
-  week = "blouse a\ntowel a\npolo a\nhot\ndone\n"
+  setup = Setup { seed: 59 }
+  week = "blouse a, towel a, polo a, hot, done"
   list = """
     Where the dye is
       red    1095 drops in clothes +  405 rinsed away = 1500
@@ -415,12 +468,12 @@ test "dye lists who holds each color, and asks the same prompt again" with scena
 
     """
   with_game(() => {
-    expect output_of("{week}dye\n", 59).contains("{pause}{list}{pause}You leave")
+    expect setup.output_of("{week}, dye").ends_with("{pause}{list}{pause}{setup.goodbye()}")
 
-    output = output_of("{week}dye\ndone\nDYE\n", 59)
+    output = setup.output_of("{week}, dye, done, DYE")
     [prompt, _, _] = output.lines().last_items(3) else panic("too little was printed")
     expect prompt.starts_with("> Add a garment") and prompt.ends_with("(6 coins)")
-    expect output.contains("{prompt}\n{list}{prompt}\nYou leave")
+    expect output.ends_with("{prompt}\n{list}{prompt}\n{setup.goodbye()}")
   })
 }
 
@@ -443,23 +496,23 @@ test "after the last wash, dye lists even one drop, and the count is the same" w
     """
   ending = "\n=== The final count ==="
   with_game(() => {
-    expect output_of(first_lines(whole_game, 22) + "dye\n\n")
-      == output_of(whole_game).replace(ending, list + pause + ending)
+    expect alone.output_of("{to_last_pause}, dye, Enter")
+      == alone.output_of(whole_game).replace(ending, list + pause + ending)
   })
 }
 
 test "help has a line for dye, which takes no color" with scenarios {
   with_game(() => {
-    output = output_of("help\ndye red\n")
+    output = alone.output_of("help, dye red")
     expect output.contains("\ndye           show which clothes hold the dye\n")
-    expect output.contains("(6 coins)\nI didn't follow that. Type \"help\" for the commands.\n")
+    expect output.contains("(6 coins)\n{unclear}")
   })
 }
 
 test "a wash that's seen again on a terminal has the same colors" with scenarios {
   with_game(() => {
-    process = start_command("--seed 7", has_terminal: true)
-    process.type_text(first_lines(whole_game, 5) + "look b\nquit\n")
+    process = start_command(alone.arguments(), has_terminal: true)
+    process.type_text(keystrokes("{first_lines(whole_game, 5)}, look b, quit"))
     expect process.wait_for_exit(1m) == 0
     expect process.terminal_output().count("  Bea's \u{1b}[38;5;196mred sock\u{1b}[0m ") == 2
   })
@@ -467,8 +520,8 @@ test "a wash that's seen again on a terminal has the same colors" with scenarios
 
 test "dye colors the dyed garments on a terminal" with scenarios {
   with_game(() => {
-    process = start_command("--seed 7", has_terminal: true)
-    process.type_text("dye\nquit\n")
+    process = start_command(alone.arguments(), has_terminal: true)
+    process.type_text(keystrokes("dye, quit"))
     expect process.wait_for_exit(1m) == 0
     expect process.terminal_output()
       .contains("1500 in somebody's \u{1b}[38;5;196mred sock\u{1b}[0m")
@@ -477,10 +530,10 @@ test "dye colors the dyed garments on a terminal" with scenarios {
 
 test "there's color on a terminal, and none in a pipe" with scenarios {
   with_game(() => {
-    expect not output_of("notes\n").contains("\u{1b}")
+    expect not alone.output_of("notes").contains("\u{1b}")
 
-    process = start_command("--seed 7", has_terminal: true)
-    process.type_text("notes\nquit\n")
+    process = start_command(alone.arguments(), has_terminal: true)
+    process.type_text(keystrokes("notes, quit"))
     expect process.wait_for_exit(1m) == 0
     expect process.terminal_output().contains("\u{1b}[38;5;196mred sock\u{1b}[0m")
   })
@@ -488,8 +541,8 @@ test "there's color on a terminal, and none in a pipe" with scenarios {
 
 test "NO_COLOR turns the color off" with scenarios {
   with_game(() => {
-    process = start_command("NO_COLOR=1 --seed 7", has_terminal: true)
-    process.type_text("notes\nquit\n")
+    process = start_command("NO_COLOR=1 {alone.arguments()}", has_terminal: true)
+    process.type_text(keystrokes("notes, quit"))
     expect process.wait_for_exit(1m) == 0
     expect process.terminal_output().contains("red sock")
     expect not process.terminal_output().contains("\u{1b}")
@@ -498,24 +551,6 @@ test "NO_COLOR turns the color off" with scenarios {
 
 test "a seed that isn't a number is refused" with scenarios {
   with_game(() => { expect run_command("--seed pink").exit_code == 2 })
-}
-
-// The rest are games between friends at one keyboard.
-
-const wiped = "--- screen wiped ---\n"
-
-fn handover(name: Str) -> Text { "> Pass the keyboard to {name}, who types \"go\".\n" }
-
-fn goodbye_to(players: Str) -> Text {
-  "You leave your washing to its fate.\nTo play this deal again: --seed 7 --players {players}\n"
-}
-
-// `lines` has commas between the lines that are typed.
-fn friends_output(players: Str, lines: Str, seed: Int = 7) -> Text {
-  input = lines.replace(", ", "\n") + "\n"
-  outcome = run_command("--seed={seed} --players {players}", input: input)
-  expect outcome.exit_code == 0 and outcome.stderr == ""
-  outcome.stdout
 }
 
 test "a bad list of players is refused, and nothing else is printed" with scenarios {
@@ -542,8 +577,9 @@ test "nobody can be called somebody, though a longer name may begin with it" wit
     outcome = run_command("--players Ann,SomeBody")
     expect outcome.exit_code == 2 and outcome.stdout == ""
     expect outcome.stderr == "red-sock: --players can't call anyone \"somebody\" (see --help)\n"
-    expect friends_output("somebodys,Ann", "quit")
-      .ends_with(handover("somebodys") + goodbye_to("somebodys,Ann"))
+
+    setup = Setup { players: "somebodys,Ann" }
+    expect setup.output_of("quit").ends_with(handover("somebodys") + setup.goodbye())
   })
 }
 
@@ -555,16 +591,17 @@ test "the welcome names all four housemates, and the first is asked for go" with
       ("Priya,Otis,Bea,Ann", "Priya, Otis, Bea and Ann"),
       ("Alexandria,q", "Alexandria, q, Otis and Priya"),
     ] {
-      output = friends_output(players, "quit")
+      setup = Setup { players }
+      output = setup.output_of("quit")
       expect output.contains("\n{house} share three washing machines, to save money.\n")
-      expect output.ends_with("of 4 ===\n" + handover(players.cut(',').0) + goodbye_to(players))
+      expect output.ends_with("of 4 ===\n" + handover(players.cut(',').0) + setup.goodbye())
     }
   })
 }
 
 test "each friend has the screen to themselves, from go to the wipe" with scenarios {
   with_game(() => {
-    output = friends_output("Ann,Raj", "go, towel a, go, inspect 1, sock b, go, quit")
+    output = two_friends.output_of("go, towel a, go, inspect 1, sock b, go, quit")
     [anns, rajs, anns_again, ending] = output.split_text(wiped).list() else panic("not three wipes")
     expect anns.ends_with("You put your hotel towel in machine A (#1).\n")
     expect rajs.starts_with(handover("Raj") + "Ann puts something in machine A (#1).\n\nMachine A")
@@ -582,13 +619,13 @@ test "each friend has the screen to themselves, from go to the wipe" with scenar
         """
     )
     expect anns_again.ends_with("(6 coins)\n")
-    expect ending == goodbye_to("Ann,Raj")
+    expect ending == two_friends.goodbye()
   })
 }
 
 test "only go opens a turn, and until then every card is face down" with scenarios {
   with_game(() => {
-    output = friends_output("Ann,Raj", "go, towel a, , inspect 1, look, notes, quit")
+    output = two_friends.output_of("go, towel a, Enter, inspect 1, look, notes, quit")
     [_, enter, inspect, look, notes, quit] =
       output.split_text(handover("Raj")).list() else panic("Raj wasn't asked five times")
     expect enter == "It isn't the time for that.\n" and inspect == enter
@@ -601,32 +638,31 @@ test "only go opens a turn, and until then every card is face down" with scenari
 
       """
     expect notes.count("  Ann or Raj or Otis or Priya  ") == Garment.all.size
-    expect quit == goodbye_to("Ann,Raj") and output.count(wiped) == 1
+    expect quit == two_friends.goodbye() and output.count(wiped) == 1
   })
 }
 
 test "a handover answers rules, help and nonsense, and go means nothing elsewhere" with scenarios {
   with_game(() => {
-    unclear = "I didn't follow that. Type \"help\" for the commands.\n"
-    output = friends_output("Ann,Raj", "rules, help, go on, GO, go")
+    output = two_friends.output_of("rules, help, go on, GO, go")
     expect output.contains(
       ["", "{guide.rules()}\n", "{command.help}\n", unclear, "\nMachine A"].join(handover("Ann"))
     )
     expect output.contains("(6 coins)\n{unclear}")
-    expect output_of("go\n").contains("(6 coins)\n{unclear}")
-    expect friends_output(four_friends, "{friends_week(1)}, go").contains("{pause}{unclear}")
+    expect alone.output_of("go").contains("(6 coins)\n{unclear}")
+    expect four_friends.output_of("{friends_to_pause(1)}, go").contains("{pause}{unclear}")
   })
 }
 
 test "a friend who is also the next to play keeps the screen" with scenarios {
   lines = "go, towel a, go, blouse a, go, smock a, go, tee a, go, mittens a, go, raincoat b, "
-    + "go, hot, go, hot, go, done, go, done, , "
+    + "go, hot, go, hot, go, done, go, done, Enter, "
     + "go, blouse a, go, dress a, go, tee a, go, towel a, go, raincoat b, go, smock b, "
-    + "go, hot, done, go, done, , "
+    + "go, hot, done, go, done, Enter, "
     + "go, dress a, go, blouse a, go, towel a, go, tee a, go, smock a, go, hanky b, "
-    + "go, hot, done, go, done, "
+    + "go, hot, done, go, done, Enter"
   with_game(() => {
-    output = friends_output("Ann,Raj", lines)
+    output = two_friends.output_of(lines)
     [rajs, anns] = output.split_text(wiped).filter(shown => shown.count("Or inspect N") > 1)
       else panic("not just two screens had two turns")
     expect rajs.starts_with(handover("Raj")) and rajs.ends_with("You stand back.\n")
@@ -643,30 +679,12 @@ test "a friend who is also the next to play keeps the screen" with scenarios {
   })
 }
 
-const four_friends = "Ann,Raj,Kim,Lou"
-
-const friends_moves: List<Text> = [
-  "towel a, sock b, trousers c, shirt c, smock a, raincoat b, swimsuit b, blanket c, "
-    + "mittens a, blouse a, hoodie a, cardigan c, hot, hot, cold",
-  "sock a, trousers b, shirt b, dress c, raincoat a, sheet b, blanket b, towel c, "
-    + "blouse b, hoodie a, cape c, smock c, hot, cold, hot",
-  "trousers b, shirt c, dress c, blouse b, sheet b, blanket a, towel c, tee b, "
-    + "swimsuit b, boxers a, smock c, sock c, cold, cold, hot",
-  "jeans c, dress b, blouse a, polo a, shirt a, smock b, bathrobe a, vest a, "
-    + "blanket b, mittens b, tee c, swimsuit b, cold, hot, cold",
-]
-
-// Returns what the four friends type in a week, up to its pause.
-fn friends_week(week: Int) -> Text {
-  "go, " + "{friends_moves[week - 1]}, done, done, done, done".replace(", ", ", go, ")
-}
-
 test "four friends play a whole game, and go by name in what they all watch" with scenarios {
   with_game(() => {
-    lines = [1, 2, 3, 4].map(week => friends_week(week)).join(", , ")
-    output = friends_output(four_friends, "{lines}, ")
+    lines = friends_to_pause(4)
+    output = four_friends.output_of("{lines}, Enter")
     expect output.count("> Pass the keyboard") == 76 and output.count(wiped) == 76
-    stood_back = four_friends.split(',').map(name => "{name} stands back.\n").join("")
+    stood_back = four_friends.players.split(',').map(name => "{name} stands back.\n").join("")
     expect output.split_text(wiped).list()[19].starts_with("{stood_back}\nMachine A runs")
     expect output.contains(
       "  The culprit: Lou's blue jeans, which bled 40 drops of blue.\n\nWhere the dye is\n"
@@ -677,32 +695,23 @@ test "four friends play a whole game, and go by name in what they all watch" wit
     totals = count.lines()[..4].map(line => line.words().list()).map(row => "{row[0]} {row[4]}")
     expect totals == ["Ann 101", "Lou 74", "Raj 69", "Kim 67"]
     expect count.contains("\nIt was Raj's red sock.\n")
-    expect count.ends_with(
-      "\nAnn wins.\nTo play this deal again: --seed 7 --players {four_friends}\n"
-    )
-    expect friends_output(four_friends, "{lines}, quit") == output
-    expect friends_output(four_friends, lines) == output
+    expect count.ends_with("\nAnn wins.\n{four_friends.replay_line()}")
+    expect four_friends.output_of("{lines}, quit") == output
+    expect four_friends.output_of(lines) == output
   })
 }
 
 test "at the pause, notes and look go by the washes alone" with scenarios {
   with_game(() => {
-    output = friends_output(four_friends, "{friends_week(1)}, notes, look, quit")
+    output = four_friends.output_of("{friends_to_pause(1)}, notes, look, quit")
     [_, notes, look, quit] =
       output.split_text(pause).list() else panic("the pause didn't ask three times")
     expect notes.contains("  red sock          Raj  ")
     expect notes.contains("  summer dress      Ann  ")
     expect notes.contains("  yellow scarf      Ann or Lou  ")
     expect look.starts_with("Machine A, 0 of 5, Raj's dial\n") and not look.contains("hamper")
-    expect quit == goodbye_to(four_friends)
+    expect quit == four_friends.goodbye()
   })
-}
-
-// Returns what the four friends type in the first week of seed 3, up to its pause.
-fn pink_week() -> Text {
-  moves = "bathrobe c, sock a, trousers a, scarf b, blouse a, polo b, jeans b, boxers b, smock c, "
-    + "vest a, hanky b, tee c, hot, cold, hot, done, done, done, done"
-  "go, " + moves.replace(", ", ", go, ")
 }
 
 test "at the pause, and only there, look a shows that wash again" with scenarios {
@@ -715,10 +724,9 @@ test "at the pause, and only there, look a shows that wash again" with scenarios
       The culprit: Raj's red sock, which bled 1350 drops of red.
 
     """
-  unclear = "I didn't follow that. Type \"help\" for the commands.\n"
-  lines = "{pink_week()}, LOOK A, look d, , look a, go, look a"
+  lines = "{pink_week}, LOOK A, look d, Enter, look a, go, look a"
   with_game(() => {
-    output = friends_output(four_friends, lines, seed: 3)
+    output = pink_friends.output_of(lines)
     expect output.contains("{pause}{wash}{pause}{unclear}{pause}\n=== Week 2 of 4 ===\n")
     expect output.contains("{handover("Raj")}{unclear}{handover("Raj")}\nMachine A")
     expect output.contains("(6 coins)\n{unclear}> Add a garment")
@@ -728,9 +736,9 @@ test "at the pause, and only there, look a shows that wash again" with scenarios
 test "help has a line for look a, which shows an empty machine too" with scenarios {
   moves = "towel a, sock b, trousers c, shirt c, smock a, raincoat b, swimsuit b, blanket b, "
     + "mittens a, blouse a, hoodie a, cardigan b, hot, hot, cold, done, done"
-  lines = "go, " + moves.replace(", ", ", go, ") + ", go, pull 3, done, go, pull 4, done"
+  lines = "{with_go(moves)}, go, pull 3, done, go, pull 4, done"
   with_game(() => {
-    output = friends_output(four_friends, "{lines}, help, look c")
+    output = four_friends.output_of("{lines}, help, look c")
     expect output.contains(
       "\nlook a        at the pause after the washes, show that machine's wash again\n"
     )
@@ -758,9 +766,9 @@ test "dye goes by names at a pause and a handover, and says your on a turn" with
                 3 in Kim's spare hanky
 
     """
-  lines = "{pink_week()}, dye, done, dye, go, dye"
+  lines = "{pink_week}, dye, done, dye, go, dye"
   with_game(() => {
-    output = friends_output(four_friends, lines, seed: 3)
+    output = pink_friends.output_of(lines)
     expect output.contains("{pause}{list}{pause}\n=== Week 2 of 4 ===\n")
     expect output.contains("{handover("Raj")}{list}{handover("Raj")}\nMachine A")
     expect output.contains("(6 coins)\n{list.replace("Raj's", "your")}> Add a garment")
@@ -770,30 +778,21 @@ test "dye goes by names at a pause and a handover, and says your on a turn" with
 test "wherever friends leave, a turn is wiped first, and only a finished game is counted"
     with scenarios {
   set_time_limit(120s)
-  leaving = each("quit\n", "")
-  input = "{[1, 2, 3, 4].map(week => friends_week(week)).join(", , ")}, ".replace(", ", "\n") + "\n"
-  arguments = "--seed 7 --players {four_friends}"
+  leaving = each("quit", "")
+  lines = "{friends_to_pause(4)}, Enter"
   with_game(() => {
-    finished = run_command(arguments, input: input).stdout
+    finished = four_friends.output_of(lines)
     for answered, printed in screens_at_prompts(finished) {
       wiping = if printed.ends_with("coins)\n") { wiped } else { "" }
       expected = if shows_every_wash(printed) {
         finished
       } else {
-        printed + wiping + goodbye_to(four_friends)
+        printed + wiping + four_friends.goodbye()
       }
 
-      outcome = run_command(arguments, input: first_lines(input, answered) + leaving)
-      expect outcome.exit_code == 0 and outcome.stdout == expected
+      expect four_friends.output_of("{first_lines(lines, answered)}, {leaving}") == expected
     }
   })
-}
-
-// With no players, it's a game alone.
-fn roster_and_arguments(seed: Int, players: Str) -> (Roster, Text) {
-  if players == "" { return (Roster.alone(), "--seed {seed}") }
-
-  (Roster.parse(players), "--seed {seed} --players {players}")
 }
 
 // Takes each answer to "dye", and the prompt that it repeats, out of a game's output. Returns the
@@ -819,15 +818,14 @@ fn without_dye_lists(output: Str) -> (List<Str>, List<List<Str>>) {
 
 test "dye adds up at every prompt, and the game goes on as if nobody had asked" with scenarios {
   set_time_limit(120s)
-  (seed, players) = each((1, ""), (2, "Ann,Raj"))
-  (roster, arguments) = roster_and_arguments(seed, players)
-  input = played_directly(seed, roster: roster).input
-  asking = input.lines().map(line => "dye\n{line}\n").join("")
+  setup = each(Setup { seed: 1 }, Setup { ..two_friends, seed: 2 })
+  lines = setup.played_directly().lines
+  asking = each_line(lines).map(line => "dye, {line}").join(", ")
   with_game(() => {
-    output = run_command(arguments, input: asking).stdout
+    output = setup.output_of(asking)
     (rest, lists) = without_dye_lists(output)
-    expect rest == run_command(arguments, input: input).stdout.lines()
-    expect lists.size == input.lines().size
+    expect rest == setup.output_of(lines).lines()
+    expect lists.size == each_line(lines).size
 
     for list in lists {
       var unlisted = 0
@@ -849,11 +847,15 @@ test "dye adds up at every prompt, and the game goes on as if nobody had asked" 
 test "each wash can be seen again at its pause, just as it was, and nothing else changes"
     with scenarios {
   set_time_limit(120s)
-  (seed, players) = each((7, ""), (8, ""), (9, "Ann,Raj"), (10, "Bea,Alexandria,q"))
-  (roster, arguments) = roster_and_arguments(seed, players)
-  input = played_directly(seed, roster: roster).input
+  setup = each(
+    Setup { seed: 7 },
+    Setup { seed: 8 },
+    Setup { ..two_friends, seed: 9 },
+    Setup { seed: 10, players: "Bea,Alexandria,q" },
+  )
+  lines = setup.played_directly().lines
   with_game(() => {
-    plain = run_command(arguments, input: input).stdout
+    plain = setup.output_of(lines)
     var asking = "", expected = "", done = 0
     for answered, printed in screens_at_prompts(plain) {
       latest = printed[done..]
@@ -863,16 +865,16 @@ test "each wash can be seen again at its pause, just as it was, and nothing else
         // The three washes and the tally each come after a blank line.
         washes = latest.split_text("\n\n").list().last_items(4).map(block => "{block}\n")
         for machine in [Machine.c, :a, :b, :a] {
-          asking += "look {machine.name}\n"
+          asking += "look {machine.name}, "
           expected += washes[Int(machine)] + pause
         }
       }
 
-      asking += "{input.lines()[answered]}\n"
+      asking += "{each_line(lines)[answered]}, "
     }
 
     expect asking.count("look c") == weeks
-    expect run_command(arguments, input: asking).stdout == expected + plain[done..]
+    expect setup.output_of(asking) == expected + plain[done..]
   })
 }
 
@@ -894,8 +896,8 @@ BrokenInput is Stdin {
 }
 
 test "an error in reading the input wipes a turn, and exits with 2 and nothing more" {
-  (line, last_line) = each(("go\n", wiped), ("look\n", handover("Ann")))
-  with Stdin = BrokenInput { line } { expect run(7, Roster.parse("Ann,Raj")) == 2 }
+  (line, last_line) = each(("go", wiped), ("look", handover("Ann")))
+  with Stdin = BrokenInput { line: keystrokes(line) } { expect run(7, two_friends.roster()) == 2 }
 
   expect Console.print.calls.last() is some(call) and "{call.args.t}\n" == last_line
 }
@@ -903,23 +905,23 @@ test "an error in reading the input wipes a turn, and exits with 2 and nothing m
 test "people who copy the computer's moves get the same washes and scores" with scenarios {
   set_time_limit(120s)
   seed = each(1, 2)
-  Played { input, moves, .. } = played_directly(seed)
+  Played { lines, moves, .. } = Setup { seed }.played_directly()
   var copied = "", at_keyboard: Seat? = none
   for at, (seat, move) in moves {
-    if seat != at_keyboard { copied += "go\n" }
-    copied += typed(move)
+    if seat != at_keyboard { copied += "go, " }
+    copied += "{typed(move)}, "
     at_keyboard = seat
 
     // The fourth last call of a week is followed by its pause.
     if move == :done and moves[..=at].count(((_, made)) => made == :done) % 4 == 0 {
-      copied += "\n"
+      copied += "Enter, "
       at_keyboard = none
     }
   }
 
   with_game(() => {
-    together = run_command("--seed {seed} --players Ann,Bea,Otis,Priya", input: copied).stdout
-    expect results(together) == results(output_of(input, seed))
+    together = Setup { seed, players: "Ann,Bea,Otis,Priya" }.output_of(copied)
+    expect results(together) == results(Setup { seed }.output_of(lines))
     expect results(together).has("washes wardrobe coins total")
   })
 }
@@ -960,11 +962,15 @@ fn split_at_go(shown: Str, roster: Roster) -> (List<Str>, Seat?, List<Str>) {
 test "a friend's screen has only what they may know, and any other what everyone does"
     with scenarios {
   set_time_limit(120s)
-  (seed, players) = each((4, "Ann,Raj"), (5, "Bea,Alexandria,q"), (6, four_friends))
-  roster = Roster.parse(players)
-  Played { game, input, .. } = played_directly(seed, asides: "look\nnotes\ndye\n", roster: roster)
+  setup = each(
+    Setup { ..two_friends, seed: 4 },
+    Setup { seed: 5, players: "Bea,Alexandria,q" },
+    Setup { ..four_friends, seed: 6 },
+  )
+  roster = setup.roster()
+  Played { game, lines, .. } = setup.played_directly(asides: "look, notes, dye")
   with_game(() => {
-    output = run_command("--seed {seed} --players {players}", input: input).stdout
+    output = setup.output_of(lines)
     (during, some(_)) = output.trim_prefix(guide.welcome(roster))
         .cut_text("=== The final count ===")
       else panic("the game didn't end")
@@ -1004,18 +1010,18 @@ fn readable(process: HostProcess) -> Text {
 test "a terminal's screen and scrollback are cleared, with or without color" with scenarios {
   with_game(() => {
     process =
-      start_command("{each("", "NO_COLOR=1")} --seed 7 --players Ann,Raj", has_terminal: true)
-    process.type_text("go\nrules\n")
+      start_command("{each("", "NO_COLOR=1")} {two_friends.arguments()}", has_terminal: true)
+    process.type_text(keystrokes("go, rules"))
     expect becomes_true(1m, () => readable(process).contains("The odds."))
     expect readable(process).contains("woolly mittens")
 
-    process.type_text("towel a\n")
+    process.type_text(keystrokes("towel a"))
     expect becomes_true(1m, () => readable(process).contains("keyboard to Raj"))
     expect readable(process).trim() == handover("Raj").trim()
 
-    process.type_text("go\ninspect 1\nsock b\ngo\nquit\n")
+    process.type_text(keystrokes("go, inspect 1, sock b, go, quit"))
     expect process.wait_for_exit(1m) == 0
-    expect readable(process).trim() == goodbye_to("Ann,Raj").trim()
+    expect readable(process).trim() == two_friends.goodbye().trim()
     expect process.terminal_output().count("\u{1b}[2J\u{1b}[3J") == 3
     expect not process.terminal_output().contains("screen wiped")
   })
@@ -1027,14 +1033,13 @@ const cant_wipe =
 test "friends who record their game are warned once, and play as they would in a pipe"
     with scenarios {
   with_game(() => {
-    process =
-      start_command("--seed 7 --players Ann,Raj", has_piped_output: true, has_terminal: true)
+    process = start_command(two_friends.arguments(), has_piped_output: true, has_terminal: true)
     expect becomes_true(1m, () => process.stdout().ends_with(handover("Ann")))
     expect process.stderr() == cant_wipe
 
-    process.type_text("go\ntowel a\ngo\nquit\n")
+    process.type_text(keystrokes("go, towel a, go, quit"))
     expect process.wait_for_exit(1m) == 0 and process.stderr() == cant_wipe
-    expect process.stdout() == friends_output("Ann,Raj", "go, towel a, go, quit")
+    expect process.stdout() == two_friends.output_of("go, towel a, go, quit")
   })
 }
 
@@ -1042,10 +1047,11 @@ test "friends at a keyboard get a real wipe or a warning, and nobody else is war
     with scenarios {
   (has_friends, is_typed, has_piped_output) =
     (each(true, false), each(true, false), each(true, false))
-  (players, input) = if has_friends { ("--players Ann,Raj", "go\nquit\n") } else { ("", "quit\n") }
+  (setup, lines) = if has_friends { (two_friends, "go, quit") } else { (alone, "quit") }
+  input = keystrokes(lines)
   with_game(() => {
     process = start_command(
-      "--seed 7 {players}",
+      setup.arguments(),
       piped_input: if is_typed { none } else { input.bytes },
       has_piped_output: has_piped_output,
       has_terminal: true,
@@ -1063,7 +1069,7 @@ test "friends at a keyboard get a real wipe or a warning, and nobody else is war
 test "a name with a shade in it is printed as typed on a terminal" with scenarios {
   with_game(() => {
     process = start_command("--seed 7 --players Araminta,peach", has_terminal: true)
-    process.type_text("notes\nquit\n")
+    process.type_text(keystrokes("notes, quit"))
     expect process.wait_for_exit(1m) == 0
     expect process.terminal_output()
       .contains("red sock\u{1b}[0m          Araminta or peach or Otis")
@@ -1073,10 +1079,10 @@ test "a name with a shade in it is printed as typed on a terminal" with scenario
 test "a signal during a turn wipes the screen, and at a handover just ends the game"
     with scenarios {
   (signal, code) = each((unix.SignalKind.int, 130), (:quit, 131), (:term, 143), (:hup, 129))
-  (input, prompt, ending) = each(("go\n", "(6 coins)\n", wiped), ("", "\"go\".\n", ""))
+  (lines, prompt, ending) = each(("go", "(6 coins)\n", wiped), ("", "\"go\".\n", ""))
   with_game(() => {
-    process = start_command("--seed 7 --players Ann,Raj")
-    process.type_text(input)
+    process = start_command(two_friends.arguments())
+    process.type_text(keystrokes(lines))
     expect becomes_true(1m, () => process.stdout().ends_with(prompt))
     process.signal(signal)
     expect process.wait_for_exit(1s) == code
@@ -1086,14 +1092,14 @@ test "a signal during a turn wipes the screen, and at a handover just ends the g
 
 test "Ctrl-C at the last pause prints what Enter does, and then ends the program" with scenarios {
   with_game(() => {
-    looking = first_lines(whole_game, 22) + "look b\n"
-    process = start_command("NO_COLOR=1 --seed 7", has_terminal: true)
-    process.type_text(looking)
+    looking = "{to_last_pause}, look b"
+    process = start_command("NO_COLOR=1 {alone.arguments()}", has_terminal: true)
+    process.type_text(keystrokes(looking))
     expect becomes_true(1m, () => process.stdout().count(pause) == 5)
     process.signal(:int)
     expect process.wait_for_exit(1s) == 130
-    expect process.stdout() == output_of("{looking}\n")
-    expect process.stdout().ends_with("You win!\nTo play this deal again: --seed 7\n")
+    expect process.stdout() == alone.output_of("{looking}, Enter")
+    expect process.stdout().ends_with("You win!\n{alone.replay_line()}")
 
     (_, some(last_week)) = process.stdout().cut_text("=== Week 4") else panic("it never began")
     wash = last_week.split_text("\n\n").first_where(block => block.starts_with("Machine B runs"))
@@ -1103,9 +1109,9 @@ test "Ctrl-C at the last pause prints what Enter does, and then ends the program
 }
 
 // Stops a game at one of its prompts, and returns all that it printed.
-fn stopped_at(printed: Str, arguments: Str, input: Str, signal: unix.SignalKind) -> Text {
-  process = start_command(arguments)
-  process.type_text(input)
+fn stopped_at(printed: Str, setup: Setup, lines: Str, signal: unix.SignalKind) -> Text {
+  process = start_command(setup.arguments())
+  process.type_text(keystrokes(lines))
   expect becomes_true(1m, () => process.stdout() == printed)
   process.signal(signal)
   expect process.wait_for_exit(1s) == Int(signal.exit_code()) and process.stderr() == ""
@@ -1114,14 +1120,13 @@ fn stopped_at(printed: Str, arguments: Str, input: Str, signal: unix.SignalKind)
 
 test "wherever a signal comes, there's a final count exactly if every wash has run" with scenarios {
   set_time_limit(120s)
-  players = each("", "Ann,Raj")
-  (roster, arguments) = roster_and_arguments(3, players)
-  input = played_directly(3, roster: roster).input
+  setup = Setup { ..each(alone, two_friends), seed: 3 }
+  lines = setup.played_directly().lines
   with_game(() => {
-    finished = run_command(arguments, input: input).stdout
+    finished = setup.output_of(lines)
     expect finished.count("=== The final count ===") == 1
     for answered, printed in screens_at_prompts(finished) {
-      wiping = if roster.is_shared() and printed.ends_with(")\n") { wiped } else { "" }
+      wiping = if setup.roster().is_shared() and printed.ends_with(")\n") { wiped } else { "" }
       expected = if shows_every_wash(printed) { finished } else { printed + wiping }
       signals: List<unix.SignalKind> = if printed.ends_with(pause) {
         [:int, :quit, :term, :hup]
@@ -1130,7 +1135,7 @@ test "wherever a signal comes, there's a final count exactly if every wash has r
       }
 
       for signal in signals {
-        expect stopped_at(printed, arguments, first_lines(input, answered), signal) == expected
+        expect stopped_at(printed, setup, first_lines(lines, answered), signal) == expected
       }
     }
   })
