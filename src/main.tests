@@ -396,20 +396,68 @@ fn screens_at_prompts(output: Str) -> List<Text> {
   screens
 }
 
-fn shows_every_wash(printed: Str) -> Bool {
-  printed.count("The door opens:") + printed.count("stands empty.") == 12
+// A game that's cut short at a prompt. `lines` lead up to it, `printed` is the output so far, and
+// `expected` is the whole output once the game has ended there.
+data Cut { lines: Text, printed: Text, expected: Text }
+
+// Cuts a whole game at each of its prompts. If every wash has run, it has to end as the whole game
+// does. Otherwise a friend's turn has to be wiped, and then only `farewell` may be printed.
+fn every_cut(setup: Setup, lines: Str, farewell: Str) -> List<Cut> {
+  finished = setup.output_of(lines)
+  expect finished.count("=== The final count ===") == 1
+
+  var cuts = List<Cut>()
+  for answered, printed in screens_at_prompts(finished) {
+    washes = printed.count("The door opens:") + printed.count("stands empty.")
+    is_turn = printed.ends_with(" coins)\n") or printed.ends_with(" coin)\n")
+    wiping = if is_turn and setup.roster().is_shared() { wiped } else { "" }
+    expected = if washes == 12 { finished } else { printed + wiping + farewell }
+    cuts.push(Cut { lines: first_lines(lines, answered), printed, expected })
+  }
+
+  cuts
+}
+
+fn leave_at_every_prompt(setup: Setup, lines: Str, leaving: Str) {
+  for cut in every_cut(setup, lines, farewell: setup.goodbye()) {
+    expect setup.output_of("{cut.lines}, {leaving}") == cut.expected
+  }
 }
 
 test "wherever you leave, there's a final count exactly if every wash has run" with scenarios {
   set_time_limit(120s)
   (setup, leaving) = each((Setup { seed: 1 }, "quit"), (Setup { seed: 2 }, ""))
   lines = setup.played_directly().lines
+  with_game(() => leave_at_every_prompt(setup, lines, leaving))
+}
+
+test "wherever friends leave, a turn is wiped first, and only a finished game is counted"
+    with scenarios {
+  set_time_limit(120s)
+  leaving = each("quit", "")
+  with_game(() => leave_at_every_prompt(four_friends, "{friends_to_pause(4)}, Enter", leaving))
+}
+
+test "wherever a signal comes, there's a final count exactly if every wash has run" with scenarios {
+  set_time_limit(120s)
+  setup = Setup { ..each(alone, two_friends), seed: 3 }
+  lines = setup.played_directly().lines
   with_game(() => {
-    finished = setup.output_of(lines)
-    expect finished.count("=== The final count ===") == 1
-    for answered, printed in screens_at_prompts(finished) {
-      expected = if shows_every_wash(printed) { finished } else { printed + setup.goodbye() }
-      expect setup.output_of("{first_lines(lines, answered)}, {leaving}") == expected
+    for cut in every_cut(setup, lines, farewell: "") {
+      signals: List<unix.SignalKind> = if cut.printed.ends_with(pause) {
+        [:int, :quit, :term, :hup]
+      } else {
+        [:int]
+      }
+
+      for signal in signals {
+        process = start_command(setup.arguments())
+        process.type_text(keystrokes(cut.lines))
+        expect becomes_true(1m, () => process.stdout() == cut.printed)
+        process.signal(signal)
+        expect process.wait_for_exit(1s) == Int(signal.exit_code())
+        expect process.stdout() == cut.expected and process.stderr() == ""
+      }
     }
   })
 }
@@ -775,26 +823,6 @@ test "dye goes by names at a pause and a handover, and says your on a turn" with
   })
 }
 
-test "wherever friends leave, a turn is wiped first, and only a finished game is counted"
-    with scenarios {
-  set_time_limit(120s)
-  leaving = each("quit", "")
-  lines = "{friends_to_pause(4)}, Enter"
-  with_game(() => {
-    finished = four_friends.output_of(lines)
-    for answered, printed in screens_at_prompts(finished) {
-      wiping = if printed.ends_with("coins)\n") { wiped } else { "" }
-      expected = if shows_every_wash(printed) {
-        finished
-      } else {
-        printed + wiping + four_friends.goodbye()
-      }
-
-      expect four_friends.output_of("{first_lines(lines, answered)}, {leaving}") == expected
-    }
-  })
-}
-
 // Takes each answer to "dye", and the prompt that it repeats, out of a game's output. Returns the
 // rest of the lines, and the answers.
 fn without_dye_lists(output: Str) -> (List<Str>, List<List<Str>>) {
@@ -1105,38 +1133,5 @@ test "Ctrl-C at the last pause prints what Enter does, and then ends the program
     wash = last_week.split_text("\n\n").first_where(block => block.starts_with("Machine B runs"))
       else panic("machine B never ran")
     expect last_week.contains("{pause}{wash}\n{pause}\n=== The final count ===\n")
-  })
-}
-
-// Stops a game at one of its prompts, and returns all that it printed.
-fn stopped_at(printed: Str, setup: Setup, lines: Str, signal: unix.SignalKind) -> Text {
-  process = start_command(setup.arguments())
-  process.type_text(keystrokes(lines))
-  expect becomes_true(1m, () => process.stdout() == printed)
-  process.signal(signal)
-  expect process.wait_for_exit(1s) == Int(signal.exit_code()) and process.stderr() == ""
-  process.stdout()
-}
-
-test "wherever a signal comes, there's a final count exactly if every wash has run" with scenarios {
-  set_time_limit(120s)
-  setup = Setup { ..each(alone, two_friends), seed: 3 }
-  lines = setup.played_directly().lines
-  with_game(() => {
-    finished = setup.output_of(lines)
-    expect finished.count("=== The final count ===") == 1
-    for answered, printed in screens_at_prompts(finished) {
-      wiping = if setup.roster().is_shared() and printed.ends_with(")\n") { wiped } else { "" }
-      expected = if shows_every_wash(printed) { finished } else { printed + wiping }
-      signals: List<unix.SignalKind> = if printed.ends_with(pause) {
-        [:int, :quit, :term, :hup]
-      } else {
-        [:int]
-      }
-
-      for signal in signals {
-        expect stopped_at(printed, setup, first_lines(lines, answered), signal) == expected
-      }
-    }
   })
 }
