@@ -138,6 +138,24 @@ pub fn screens_at_prompts(output: Str) -> List<Text> {
   screens
 }
 
+test "--help and -h print the usage" with scenarios {
+  with_game(() => {
+    outcome = run_command(each("--help", "-h"))
+    expect outcome.exit_code == 0
+    expect outcome.stdout == """
+      usage: red-sock [options]
+      A face-down card game at a shared laundry.
+
+      Friends can share the keyboard. Each types "go" to open their turn, and the
+      screen is wiped when it ends. The computer plays any seats that are left.
+        --seed N         replay the deal with this number
+        --players NAMES  two to four people, as in Ann,Raj, of 1 to 10 letters each
+        -h, --help
+
+      """
+  })
+}
+
 test "a seed that isn't a number is refused" with scenarios {
   with_game(() => { expect run_command("--seed pink").exit_code == 2 })
 }

@@ -52,3 +52,33 @@ test "a stain of three colors has its culprits in the order red, blue, yellow" w
     ]
   })
 }
+
+// Returns each complaint in a game alone, after the week and the machine of the wash that it ends.
+fn complaints(seed: Int, lines: Str) -> List<Text> {
+  var found = List<Text>()
+  for week, printed in Setup { seed }.output_of(lines).split_text("=== Week").list() {
+    for block in printed.split_text("\n\n").filter(block => block.contains(": \"")) {
+      expect block.count(": \"") == 1
+      last_line = block.lines().last() else panic("the block is empty")
+      found.push("Week {week}, {block.cut_text(" runs").0}: {last_line.trim()}")
+    }
+  }
+
+  found
+}
+
+test "a complaint's words go by the week, and after machine C by the next week" with scenarios {
+  pink =
+    "trousers a, blanket a, cardigan b, hot, done, done, trousers a, blanket a, cardigan a, done"
+  revenge = "shirt a, cardigan a, cape a, hot, done, done, shirt a, cardigan a, mittens a, done"
+  with_game(() => {
+    expect complaints(26, pink) == [
+      `Week 1, Machine A: Otis: "Honestly? I can pull off flamingo pink."`,
+      `Week 2, Machine C: Priya: "I'm adding the sheet to the spreadsheet."`,
+    ]
+    expect complaints(43, revenge) == [
+      `Week 2, Machine A: Otis: "So that's how it is. I know where you keep your whites."`,
+      `Week 2, Machine B: Priya: "I did not order bubblegum pink."`,
+    ]
+  })
+}

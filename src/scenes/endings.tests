@@ -51,6 +51,30 @@ test "leaving after the last wash prints just what going on does" with scenarios
   })
 }
 
+test "three who tie share the win, in the order of their seats" with scenarios {
+  lines = "blouse a, bathrobe a, vest a, hot, done, done, "
+    + "blouse a, bathrobe a, vest b, done, done, "
+    + "blouse a, bathrobe a, raincoat a, hot, done, done, "
+    + "blouse a, bathrobe a, raincoat a, hot, done"
+  with_game(() => {
+    expect Setup { seed: 127 }.output_of(lines).ends_with("""
+      === The final count ===
+               washes  wardrobe  coins  total
+        You        55        16      6     77
+        Otis       55        16      6     77
+        Priya      60        16      1     77
+        Bea        39        11      6     56
+
+      It was your red sock.
+        Stained for good: Bea's cricket trousers, in pea green.
+
+      You and Otis and Priya share the win.
+      To play this deal again: --seed 127
+
+      """)
+  })
+}
+
 test "a signal during a turn wipes the screen, and at a handover just ends the game"
     with scenarios {
   (signal, code) = each((unix.SignalKind.int, 130), (:quit, 131), (:term, 143), (:hup, 129))

@@ -1,7 +1,7 @@
 // Playing alone: the moves, the mistakes and a whole game.
-import server/scenarios
+import server/scenarios { run_command }
 import ../board { Seat }
-import ../main { Played, Setup, alone, pause, unclear, with_game }
+import ../main { Played, Setup, alone, pause, to_last_pause, unclear, with_game }
 import ../report
 import ../roster { Roster }
 
@@ -29,6 +29,26 @@ test "a mistake is explained, and costs neither a coin nor the turn" with scenar
         "You put your hotel towel in machine A (#1).\n",
       ].join(prompt)
     )
+  })
+}
+
+test "the prompt suggests a machine with room, and trying a full one costs nothing" with scenarios {
+  with_game(() => {
+    expect Setup { seed: 26 }.output_of("trousers a, blanket a, cardigan a, cardigan b")
+      .contains("""
+        > Add a garment, as in "cardigan b". Or inspect N, pull N, help. (6 coins)
+        That machine is full.
+        > Add a garment, as in "cardigan b". Or inspect N, pull N, help. (6 coins)
+        You put your ivory cardigan in machine B (#9).
+
+        """)
+  })
+}
+
+test "a line may end in CR LF or in nothing, and ? is help" with scenarios {
+  with_game(() => {
+    outcome = run_command(alone.arguments(), input: "towel a\r\n?\r\nlook")
+    expect outcome.exit_code == 0 and outcome.stdout == alone.output_of("towel a, help, look")
   })
 }
 
@@ -67,6 +87,13 @@ test "between weeks, a move is refused and only Enter goes on" with scenarios {
     refused = "{pause}It isn't the time for that.\n"
     expect alone.output_of("{week}, dress a, inspect 1, Enter")
       .contains("{refused}{refused}{pause}\n=== Week 2 of 4 ===\n")
+  })
+}
+
+test "the notes have a single drop in the singular" with scenarios {
+  with_game(() => {
+    expect alone.output_of("{to_last_pause}, notes")
+      .contains("\n  summer dress      You                    clean, 1 drop\n")
   })
 }
 
