@@ -110,11 +110,17 @@ fn answer(typed: Command?, view: View, roster: Roster) {
   }
 }
 
-// Prompts until the player names a move, and answers their other commands meanwhile.
-fn ask(edit input: io.Reader, view: View, roster: Roster, prompt: Str) -> Move {
+// Prompts until a command that's wanted is typed, and answers any other line meanwhile.
+fn ask(
+  edit input: io.Reader,
+  view: View,
+  roster: Roster,
+  prompt: Str,
+  is_wanted: fn(Command) -> Bool,
+) -> Command {
   loop {
     typed = read_command(edit input, prompt)
-    if typed is some(:play(move)) { return move }
+    if typed is some(wanted) and is_wanted(wanted) { return wanted }
     answer(typed, view, roster)
   }
 }
@@ -141,7 +147,9 @@ fn Session.your_turn(edit self, seat: Seat, task: Task) {
   step = @game.board.step
   while @game.board.step == step {
     view = view_for(@game, seat)
-    move = ask(edit @input, view, @roster, screen.prompt(view, task))
+    prompt = screen.prompt(view, task)
+    :play(move) = ask(edit @input, view, @roster, prompt, typed => typed is :play(_))
+      else panic("only a move was wanted")
     @make(move) catch refusal {
       Console.print(guide.explain(refusal))
       continue
@@ -174,14 +182,7 @@ fn Session.hand_over(edit self, seat: Seat) {
   claim (fails io.Error(_)) == io.Reader.read_line failed
 
   prompt = "> Pass the keyboard to {@roster.name(seat)}, who types \"go\"."
-  view = view_for(@game, none)
-  loop {
-    invariant not last command.parse returned some(:go)
-
-    typed = read_command(edit @input, prompt)
-    if typed == :go { return }
-    answer(typed, view, @roster)
-  }
+  _ = ask(edit @input, view_for(@game, none), @roster, prompt, typed => typed == :go)
 }
 
 // Brings this person up to date, and plays on while they're the next person to play this week.
@@ -218,15 +219,33 @@ fn Session.private_turns(edit self, seat: Seat) {
 fn Session.run_machine(edit self, machine: Machine) {
   claim @game.board.step == old @game.board.step + 1 and Game.run_machine.calls.size == 1
 
-  if machine == :a and @roster.is_shared() { print(@roster, @news.last_calls(@roster)) }
   wash = @game.run_machine()
   lines = report.wash_lines(view_for(@game, @roster.watcher()), @roster, machine, wash)
   print(@roster, [""] + lines)
   @washes[Int(machine)] = lines
 }
 
+// Plays a week's turns, and then runs its machines.
+fn Session.play_week(edit self) {
+  @news = News()
+  print(@roster, ["", "=== Week {@game.board.week()} of {weeks} ==="])
+  while @game.board.turn() is :decide(seat, task) {
+    if not @roster.is_person(seat) {
+      @housemate_move(seat, viewer: @roster.watcher())
+    } else if @roster.is_shared() {
+      @private_turns(seat)
+    } else {
+      @your_turn(seat, task)
+    }
+  }
+
+  // No later turn this week will tell friends of the last calls, so they hear of them together.
+  if @roster.is_shared() { print(@roster, @news.last_calls(@roster)) }
+  for machine in Machine.all { @run_machine(machine) }
+}
+
 // Prints the tally and waits, so that the washes can be read, and seen again if they scrolled away.
-fn Session.end_week(edit self) {
+fn Session.tally_and_pause(edit self) {
   // Nothing that's typed here changes the game, or what the computer will choose.
   claim identical(self, Session { ..old self, input: @input })
 
@@ -238,13 +257,11 @@ fn Session.end_week(edit self) {
   view = view_for(@game, @roster.watcher())
   print(@roster, ["", report.dye_heading] + report.dye_lines(view.board.dyes))
   print(@roster, [report.score_line(view, @roster)])
+  prompt = "> Enter to go on. Or look a, b or c to see a wash again."
   loop {
-    typed = read_command(edit @input, "> Enter to go on. Or look a, b or c to see a wash again.")
-    match typed {
-      some(:play(:done)) => return
-      some(:look_at(machine)) => print(@roster, @washes[Int(machine)])
-      else => answer(typed, view, @roster)
-    }
+    wanted = ask(edit @input, view, @roster, prompt, typed => typed is :play(:done) | :look_at(_))
+    :look_at(machine) = wanted else return
+    print(@roster, @washes[Int(machine)])
   }
 }
 
@@ -260,7 +277,7 @@ fn Session.end_game(edit self, seed: Int) {
 
   claim succeeds == every io.Reader.read_line(_, _) failed error { error.reason == :canceled }
 
-  @end_week() catch e {
+  @tally_and_pause() catch e {
     if e is io.Error(error) and error.reason != :canceled { fail error }
   }
 
@@ -311,25 +328,8 @@ fn play(seed: Int, roster: Roster) {
     invariant Game.run_machine.calls.size == 3 * (week - 1)
     invariant wipe.calls.size == Session.hand_over.calls.size
 
-    session.news = News()
-    print(roster, ["", "=== Week {week} of {weeks} ==="])
-    while session.game.board.step < week * steps_per_week {
-      invariant session.game.board.step <= week * steps_per_week
-      invariant Game.run_machine.calls.size == session.game.board.washes_run()
-      invariant io.Reader.read_line never failed
-      invariant wipe.calls.size == Session.hand_over.calls.size
-
-      match session.game.board.turn() {
-        :decide(seat, _) if not roster.is_person(seat) =>
-          session.housemate_move(seat, viewer: roster.watcher())
-        :decide(seat, _) if roster.is_shared() => session.private_turns(seat)
-        :decide(seat, task) => session.your_turn(seat, task)
-        :wash(machine) => session.run_machine(machine)
-        :over => panic("the game lasts until its last week ends")
-      }
-    }
-
-    if week < weeks { session.end_week() }
+    session.play_week()
+    if week < weeks { session.tally_and_pause() }
   }
 
   // A game alone catches no signal before this, so that Ctrl-C abandons it at once.
