@@ -33,8 +33,11 @@ fn Options.roster(self) -> Roster {
   if @players is some(list) { Roster.parse(list) } else { Roster.alone() }
 }
 
-// A player quit, or the input ended.
-type Left {}
+// Why a prompt got no answer. `play` decides how each of these ends the game.
+type Interruption =
+  | left    // a player quit, or the input ended
+  | signal  // Ctrl-C, or another signal that `catching_signals` caught
+  | unreadable(io.Error)
 
 // A game in progress. `rng` is for the computer's choices, and has no say in the deal or the
 // hampers.
@@ -90,8 +93,17 @@ fn wipe() {
 // Returns none for a line that isn't understood.
 fn read_command(edit input: io.Reader, prompt: Str) -> Command? {
   Console.print(prompt)
-  line = input.read_line() else fail Left {}
-  command.parse(line.utf8_lossy())
+  line = input.read_line() catch error {
+    if error.reason == :canceled { fail Interruption.signal }
+    fail Interruption.unreadable(error)
+  }
+
+  command.parse((line else fail Interruption.left).utf8_lossy())
+}
+
+// Returns whether there's been an error in reading the input. A signal's canceled read isn't one.
+spec fn was_unreadable() -> Bool {
+  not every io.Reader.read_line(_, _) failed error { error.reason == :canceled }
 }
 
 // Answers a line that isn't what the prompt was waiting for.
@@ -104,7 +116,7 @@ fn answer(typed: Command?, view: View, roster: Roster) {
     some(:dye) => print(roster, report.holder_lines(view, roster))
     some(:rules) => Console.print(guide.rules())
     some(:help) => Console.print(command.help)
-    some(:quit) => fail Left {}
+    some(:quit) => fail Interruption.left
     some(:go | :look_at(_)) | none =>
       Console.print("I didn't follow that. Type \"help\" for the commands.")
   }
@@ -179,7 +191,7 @@ fn Session.housemate_move(edit self, seat: Seat, viewer: Seat?) uses Console {
 
 fn Session.hand_over(edit self, seat: Seat) {
   claim succeeds == last command.parse returned some(:go)
-  claim (fails io.Error(_)) == io.Reader.read_line failed
+  claim (fails :signal | :unreadable(_)) == io.Reader.read_line failed
 
   prompt = "> Pass the keyboard to {@roster.name(seat)}, who types \"go\"."
   _ = ask(edit @input, view_for(@game, none), @roster, prompt, typed => typed == :go)
@@ -208,9 +220,9 @@ fn Session.private_turns(edit self, seat: Seat) {
   claim if succeeds { io.Reader.read_line never failed }
 
   @hand_over(seat)
-  @keep_keyboard(seat) catch ending {
+  @keep_keyboard(seat) catch interruption {
     wipe()
-    fail ending
+    fail interruption
   }
 
   wipe()
@@ -249,10 +261,8 @@ fn Session.tally_and_pause(edit self) {
   // Nothing that's typed here changes the game, or what the computer will choose.
   claim identical(self, Session { ..old self, input: @input })
 
-  claim (fails io.Error(_)) == io.Reader.read_line failed
-  claim if fails io.Error(error) {
-    every io.Reader.read_line(_, _) failed cause { cause.reason == error.reason }
-  }
+  claim (fails :signal | :unreadable(_)) == io.Reader.read_line failed
+  claim (fails :unreadable(_)) == was_unreadable()
 
   view = view_for(@game, @roster.watcher())
   print(@roster, ["", report.dye_heading] + report.dye_lines(view.board.dyes))
@@ -265,46 +275,64 @@ fn Session.tally_and_pause(edit self) {
   }
 }
 
+// Plays every week, up to the pause that follows the last one.
+fn Session.play_to_last_wash(edit self) {
+  for week in 1..=weeks {
+    @play_week()
+    if week < weeks { @tally_and_pause() }
+  }
+}
+
 fn print_replay(seed: Int, roster: Roster) {
   players = if roster.is_shared() { " --players {roster.players.join(",")}" } else { "" }
   Console.print("To play this deal again: --seed {seed}{players}")
 }
 
-// After the last wash there's no game left to abandon, so leaving is the same as going on, even by
-// a signal.
-fn Session.end_game(edit self, seed: Int) {
-  proved require @game.board.turn() == :over
-
-  claim succeeds == every io.Reader.read_line(_, _) failed error { error.reason == :canceled }
-
-  @tally_and_pause() catch e {
-    if e is io.Error(error) and error.reason != :canceled { fail error }
-  }
-
-  standings = Seat.all.map(seat => @game.standing(seat))
-  count = report.final_lines(standings, @game.board.dyes, @roster, @roster.watcher())
-  print(@roster, ["", "=== The final count ==="] + count)
-  print_replay(seed, @roster)
+fn print_goodbye(seed: Int, roster: Roster) {
+  Console.print("You leave your washing to its fate.")
+  print_replay(seed, roster)
 }
 
-// Puts off Ctrl-C, or another signal to stop, until the work is done. The signal cancels the read
-// that the work waits for, and ends the program when main returns.
-fn until_stopped<R, E>(work: fn() -> R fails E) -> R fails E {
-  (outcome, received) = sockets.until_signal([:int, :quit, :term, :hup], 5s, work)
+fn print_final_count(game: Game, seed: Int, roster: Roster) {
+  proved require game.board.turn() == :over
+
+  standings = Seat.all.map(seat => game.standing(seat))
+  count = report.final_lines(standings, game.board.dyes, roster, roster.watcher())
+  print(roster, ["", "=== The final count ==="] + count)
+  print_replay(seed, roster)
+}
+
+// How long the work has to finish after a signal, before the signal ends the program anyway. A wipe
+// or a final count takes an instant, so this is ample, and a program that's stuck on an output that
+// nobody reads still stops soon.
+const grace_period = 5s
+
+// Puts off Ctrl-C, or another signal to stop, until the work is done. The signal interrupts the
+// prompt that the work waits at. When main returns, the program ends by it, whatever the exit code.
+//
+// One call may run inside another. A signal reaches both, and the inner one only asks for that same
+// ending, so the outer one's work still finishes.
+fn catching_signals<E>(work: fn() fails E) fails E {
+  (_, received) = sockets.until_signal([:int, :quit, :term, :hup], grace_period, work)
   if received is some(signal) { Signals.exit_with_signal(signal) }
-  outcome
 }
 
+// A game is finished once its three machines have run four times, unless the input can't be read.
+spec fn is_finished() -> Bool { Game.run_machine.calls.size == 12 and not was_unreadable() }
+
+// Plays a game, and ends it in one of these ways. It fails only if the input can't be read.
+//
+//                       before the last wash    at the pause after it
+//     Enter                                     the final count
+//     left              a goodbye               the final count
+//     signal            no message              the final count
+//     unreadable        it fails                it fails
 fn play(seed: Int, roster: Roster) {
-  // A game is finished once its three machines have run four times, unless the input can't be read.
-  // A read that a signal cancels doesn't count as that.
-  claim succeeds
-    == (Game.run_machine.calls.size == 12
-      and every io.Reader.read_line(_, _) failed error { error.reason == :canceled })
+  claim fails == was_unreadable()
 
   // A finished game is counted once. Any other turns up nobody's cards, and has no winner.
-  claim report.final_lines.calls.size == Int(succeeds)
-  claim if fails { Game.standing never called }
+  claim report.final_lines.calls.size == Int(is_finished())
+  claim if not is_finished() { Game.standing never called }
 
   // A friend's view is shown only between their "go" and the next wipe. Alone, you're shown yours.
   claim before view_for(_, viewer) {
@@ -323,33 +351,24 @@ fn play(seed: Int, roster: Roster) {
 
   var session = Session { game: Game(seed), roster, input: io.stdin(), rng: random.stream(seed, 1) }
   Console.print(guide.welcome(roster))
-  for week in 1..=weeks {
-    invariant session.game.board.step == (week - 1) * steps_per_week
-    invariant Game.run_machine.calls.size == 3 * (week - 1)
-    invariant wipe.calls.size == Session.hand_over.calls.size
-
-    session.play_week()
-    if week < weeks { session.tally_and_pause() }
-  }
-
-  // A game alone catches no signal before this, so that Ctrl-C abandons it at once.
-  until_stopped(() => session.end_game(seed))
-}
-
-// Returns the exit code.
-fn run(seed: Int, roster: Roster) -> u8 {
-  play(seed, roster) catch e {
-    match e {
-      Left(_) => {
-        Console.print("You leave your washing to its fate.")
-        print_replay(seed, roster)
-      }
-      io.Error(error) if error.reason == :canceled => return 2  // A signal needs no message.
-      io.Error(error) => return io.report(2, "red-sock: {error}")
+  session.play_to_last_wash() catch interruption {
+    match interruption {
+      :left => print_goodbye(seed, roster)
+      :signal => {}
+      :unreadable(error) => fail error
     }
+
+    return
   }
 
-  0
+  // From here on there's no game left to abandon, so even a signal has to wait for the count.
+  catching_signals(() => {
+    session.tally_and_pause() catch interruption {
+      if interruption is :unreadable(error) { fail error }
+    }
+
+    print_final_count(session.game, seed, roster)
+  })
 }
 
 fn main() -> u8 {
@@ -359,12 +378,17 @@ fn main() -> u8 {
   }
 
   seed = options.seed else Random.below(1_000_000)
-  if not roster.is_shared() { return run(seed, roster) }
-
-  if Terminal.is_terminal(:input) and not Terminal.is_terminal(:output) {
+  if roster.is_shared() and Terminal.is_terminal(:input) and not Terminal.is_terminal(:output) {
     Log.line("red-sock: the output isn't a terminal, so hampers can't be wiped from the screen")
   }
 
-  // Ctrl-C mustn't leave a hamper on the screen, so it first fails the read that a turn waits for.
-  until_stopped(() => run(seed, roster))
+  // Friends catch signals from the start, so that Ctrl-C can't leave a hamper on the screen. A game
+  // alone has nothing to wipe, so until its last pause Ctrl-C ends it at once.
+  {
+    if roster.is_shared() { catching_signals(() => play(seed, roster)) } else { play(seed, roster) }
+  } catch error {
+    return io.report(2, "red-sock: {error}")
+  }
+
+  0
 }

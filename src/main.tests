@@ -1,5 +1,7 @@
 // The helpers that run the real main on a simulated machine, and the tests of its command line and
 // its errors. The tests that play the game are in scenes/, with a file for each subject.
+import sockets { FakeSignals }
+import system { FakeEnv }
 import server/scenarios { run_command }
 
 pub fn with_game(scene: fn()) { scenarios.run(main, autostart: false, scene) }
@@ -209,7 +211,12 @@ BrokenInput is Stdin {
 
 test "an error in reading the input wipes a turn, and exits with 2 and nothing more" {
   (line, last_line) = each(("go", wiped), ("look", handover("Ann")))
-  with Stdin = BrokenInput { line: keystrokes(line) } { expect run(7, two_friends.roster()) == 2 }
+  arguments = two_friends.arguments().words().map(word => "{word}")
+  with Env = FakeEnv { arguments },
+      Signals = FakeSignals(),
+      Stdin = BrokenInput { line: keystrokes(line) } {
+    expect main() == 2
+  }
 
   expect Console.print.calls.last() is some(call) and "{call.args.t}\n" == last_line
 }
