@@ -18,8 +18,8 @@ pub type Game {
   owners: [Seat; garment_count],
   is_in_hamper: [Bool; garment_count],
   cards: List<Card>,
-  seen: [[Bool; 4]; garment_count],  // for each garment, the seats that have ever seen its face
-  is_washed: [Bool; garment_count],  // whether a wash has ever turned it face up
+  seen_privately: [[Bool; 4]; garment_count],  // by its owner, and whoever has ever inspected it
+  is_washed: [Bool; garment_count],  // whether a wash has ever turned it face up, for all to see
   rng: random.Rng,
 }
   // No garment ever changes hands.
@@ -84,10 +84,11 @@ pub fn Game.new(seed: Int) -> Game {
   var rng = random.new(seed)
   owners = dealer.deal(edit rng)
   is_in_hamper = dealer.fill_hampers(owners, Dyes.new(), edit rng)
-  var seen = [[false; 4]; garment_count]
-  for at in 0..garment_count { seen[at] = only(owners[at]) }
+  var seen_privately = [[false; 4]; garment_count]
+  for at in 0..garment_count { seen_privately[at] = only(owners[at]) }
   is_washed = [false; garment_count]
-  Game { board: Board { dyes: Dyes.new() }, owners, is_in_hamper, cards: [], seen, is_washed, rng }
+  board = Board { dyes: Dyes.new() }
+  Game { board, owners, is_in_hamper, cards: [], seen_privately, is_washed, rng }
 }
 
 // Returns a flag for each seat, with just this one's set.
@@ -103,67 +104,100 @@ spec fn Game.hamper_count(self, seat: Seat) -> Int {
   dealer.hamper_count(@owners, @is_in_hamper, seat)
 }
 
-fn Game.has_seen(self, seat: Seat, garment: Garment) -> Bool { @seen[Int(garment)][Int(seat)] }
+fn Game.has_seen(self, seat: Seat, garment: Garment) -> Bool {
+  @is_washed[Int(garment)] or @seen_privately[Int(garment)][Int(seat)]
+}
 
 // A garment that's in no machine is with its owner, in their hamper or their wardrobe.
 spec fn Game.is_in(self, garment: Garment, machine: Machine) -> Bool {
   @cards.any(card => card.garment == garment and card.machine == machine)
 }
 
-fn Game.known_owners(self, seat: Seat) -> [Seat?; garment_count] {
-  claim every at in 0..garment_count {
-    result[at] == if @seen[at][Int(seat)] { some(@owners[at]) } else { none }
-  }
-
+// Returns the owners of the garments whose faces the viewer has seen. With no viewer, that's those
+// that everyone has seen in a wash.
+fn Game.known_owners(self, viewer: Seat?) -> [Seat?; garment_count] {
   var known: [Seat?; garment_count] = [none; garment_count]
   for at in 0..garment_count {
-    if @seen[at][Int(seat)] { known[at] = @owners[at] }
+    if @is_washed[at] or is_among(viewer, @seen_privately[at]) { known[at] = @owners[at] }
   }
 
   known
 }
 
-pub fn Game.view(self, seat: Seat) -> View {
-  claim result.seat == seat and result.board == @board
+fn Game.card_views(self, viewer: Seat?) -> List<CardView> {
+  @cards.map(card => CardView {
+    owner: @owner(card.garment),
+    machine: card.machine,
+    face: if is_among(viewer, card.is_seen_by) { some(card.garment) } else { none },
+    pulled_after: card.pulled_after,
+  })
+}
+
+fn is_among(viewer: Seat?, seats: [Bool; 4]) -> Bool { viewer is some(seat) and seats[Int(seat)] }
+
+// Every view has the board as it is, and the back of each card.
+spec fn Game.is_table_in(self, view: View) -> Bool {
+  view.board == @board and view.cards.size == @cards.size and every at, card in @cards {
+    view.cards[at].owner == @owners[Int(card.garment)]
+      and view.cards[at].machine == card.machine
+      and view.cards[at].pulled_after == card.pulled_after
+  }
+}
+
+pub fn Game.view(self, viewer: Seat) -> View {
+  claim result.seat == viewer and @is_table_in(result)
 
   // What it shows is true, and it leaves out nothing that the housemate has seen.
   claim every garment: Garment {
-    result.hamper.has(garment) == (@owners[Int(garment)] == seat and @is_in_hamper[Int(garment)])
+    result.hamper.has(garment) == (@owners[Int(garment)] == viewer and @is_in_hamper[Int(garment)])
       and result.owners[Int(garment)]
-        == if @has_seen(seat, garment) { some(@owners[Int(garment)]) } else { none }
+        == if @has_seen(viewer, garment) { some(@owners[Int(garment)]) } else { none }
   }
 
-  claim result.cards.size == @cards.size and every at, card in @cards {
-    result.cards[at].owner == @owners[Int(card.garment)]
-      and result.cards[at].machine == card.machine
-      and result.cards[at].pulled_after == card.pulled_after
-      and result.cards[at].face
-        == if card.is_seen_by[Int(seat)] { some(card.garment) } else { none }
+  claim every at, card in @cards {
+    result.cards[at].face == if card.is_seen_by[Int(viewer)] { some(card.garment) } else { none }
+  }
+
+  hamper = Garment.all.filter(garment => @can_load(viewer, garment))
+  View {
+    seat: viewer,
+    board: @board,
+    hamper,
+    cards: @card_views(viewer),
+    owners: @known_owners(viewer),
+  }
+}
+
+// Returns what everyone knows: the backs of the cards, and whose garments have been washed.
+pub fn Game.public_view(self) -> View {
+  claim result.seat is none and @is_table_in(result)
+  claim result.hamper.is_empty() and every card in result.cards { card.face is none }
+  claim every at in 0..garment_count {
+    result.owners[at] == if @is_washed[at] { some(@owners[at]) } else { none }
   }
 
   View {
-    seat,
+    seat: none,
     board: @board,
-    hamper: Garment.all.filter(garment => @can_load(seat, garment)),
-    cards: @cards.map(card => CardView {
-      owner: @owner(card.garment),
-      machine: card.machine,
-      face: if card.is_seen_by[Int(seat)] { some(card.garment) } else { none },
-      pulled_after: card.pulled_after,
-    }),
-    owners: @known_owners(seat),
+    hamper: [],
+    cards: @card_views(none),
+    owners: @known_owners(none),
   }
 }
 
 // Two games look the same to a housemate, however they differ in the others' hampers, the unseen
 // part of the deal, the unseen cards' faces and the shuffles to come.
-pub proof fn secrets_dont_show(a: Game, b: Game, seat: Seat) {
+pub proof fn secrets_dont_show(a: Game, b: Game, viewer: Seat) {
   require a.board == b.board
-  require every at in 0..garment_count { a.seen[at][Int(seat)] == b.seen[at][Int(seat)] }
+  require every garment: Garment { a.has_seen(viewer, garment) == b.has_seen(viewer, garment) }
+  require every garment: Garment {
+    if a.has_seen(viewer, garment) or a.owner(garment) == viewer or b.owner(garment) == viewer {
+      a.owner(garment) == b.owner(garment)
+    }
+  }
+
   require every at in 0..garment_count {
-    (if a.seen[at][Int(seat)] or a.owners[at] == seat or b.owners[at] == seat {
-      a.owners[at] == b.owners[at]
-    }) and (if a.owners[at] == seat { a.is_in_hamper[at] == b.is_in_hamper[at] })
+    if a.owners[at] == viewer { a.is_in_hamper[at] == b.is_in_hamper[at] }
   }
 
   require a.cards.size == b.cards.size
@@ -171,49 +205,20 @@ pub proof fn secrets_dont_show(a: Game, b: Game, seat: Seat) {
     a.cards[at].machine == b.cards[at].machine
       and a.cards[at].pulled_after == b.cards[at].pulled_after
       and a.owner(a.cards[at].garment) == b.owner(b.cards[at].garment)
-      and a.cards[at].is_seen_by[Int(seat)] == b.cards[at].is_seen_by[Int(seat)]
-      and (if a.cards[at].is_seen_by[Int(seat)] { a.cards[at].garment == b.cards[at].garment })
+      and a.cards[at].is_seen_by[Int(viewer)] == b.cards[at].is_seen_by[Int(viewer)]
+      and (if a.cards[at].is_seen_by[Int(viewer)] { a.cards[at].garment == b.cards[at].garment })
   }
 
-  claim a.view(seat) == b.view(seat)
+  claim a.view(viewer) == b.view(viewer)
 
   filter_same(
     Garment.all,
-    garment => a.can_load(seat, garment),
-    garment => b.can_load(seat, garment),
+    garment => a.can_load(viewer, garment),
+    garment => b.can_load(viewer, garment),
   )
 
-  prove every at in 0..a.cards.size { a.view(seat).cards[at] == b.view(seat).cards[at] }
-  prove every at in 0..garment_count { a.view(seat).owners[at] == b.view(seat).owners[at] }
-}
-
-// Returns what everyone knows: the backs of the cards, and whose garments have been washed.
-pub fn Game.public_view(self) -> View {
-  claim result.seat is none and result.board == @board and result.hamper.is_empty()
-  claim every at in 0..garment_count {
-    result.owners[at] == if @is_washed[at] { some(@owners[at]) } else { none }
-  }
-
-  claim result.cards.size == @cards.size and every at, card in @cards {
-    result.cards[at].owner == @owners[Int(card.garment)]
-      and result.cards[at].machine == card.machine
-      and result.cards[at].pulled_after == card.pulled_after
-      and result.cards[at].face is none
-  }
-
-  var owners: [Seat?; garment_count] = [none; garment_count]
-  for at in 0..garment_count {
-    if @is_washed[at] { owners[at] = @owners[at] }
-  }
-
-  cards = @cards.map(card => CardView {
-    owner: @owner(card.garment),
-    machine: card.machine,
-    face: none,
-    pulled_after: card.pulled_after,
-  })
-
-  View { seat: none, board: @board, hamper: [], cards, owners }
+  prove every at in 0..a.cards.size { a.view(viewer).cards[at] == b.view(viewer).cards[at] }
+  prove every at in 0..garment_count { a.view(viewer).owners[at] == b.view(viewer).owners[at] }
 }
 
 fn Game.load(self, machine: Machine) -> List<Garment> {
@@ -458,7 +463,7 @@ pub fn Game.play(edit self, move: Move) {
     :done => {}
     :inspect(number) => {
       @cards[number - 1].is_seen_by[Int(seat)] = true
-      @seen[Int(@cards[number - 1].garment)][Int(seat)] = true
+      @seen_privately[Int(@cards[number - 1].garment)][Int(seat)] = true
     }
     :pull(number) => {
       @cards[number - 1].machine = none
@@ -474,14 +479,6 @@ pub fn Game.play(edit self, move: Move) {
   }
 
   if move is not :inspect(_) | :pull(_) { @board.step += 1 }
-}
-
-fn turn_face_up(edit seen: [[Bool; 4]; garment_count], load: [Garment]) {
-  claim every garment: Garment {
-    seen[Int(garment)] == if load.has(garment) { [true; 4] } else { (old seen)[Int(garment)] }
-  }
-
-  for garment in load { seen[Int(garment)] = [true; 4] }
 }
 
 fn mark_washed(edit is_washed: [Bool; garment_count], load: [Garment]) {
@@ -590,7 +587,6 @@ pub fn Game.run_machine(edit self) -> Wash {
   wash = Wash(@board.dyes, @load(machine), temperature)
   @board.dyes = wash.after
   score(edit @board.points, @owners, wash)
-  turn_face_up(edit @seen, wash.load)
   mark_washed(edit @is_washed, wash.load)
   for edit card in @cards {
     if card.machine == machine { card.machine = none }
