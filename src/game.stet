@@ -1,7 +1,7 @@
 // The referee. It alone knows the deal and the face-down cards, and it checks every move.
 import random
 import ./board {
-  Board, Machine, Move, Seat, first_dial, first_wash, machine_capacity, price, steps_per_week,
+  Board, Machine, Move, Seat, Task, first_dial, first_wash, machine_capacity, price, steps_per_week,
   weeks,
 }
 import ./dealer
@@ -325,126 +325,103 @@ pub proof fn nobody_is_stuck(game: Game) {
   }
 }
 
+// What a move does to the board. The mover pays 1 coin to inspect and 2 to pull, and keeps the
+// turn. Any other move is free, and ends it. A dial changes only on its own turn, to the
+// temperature that was asked for. Only a wash moves dye or scores points.
+spec fn Game.board_follows(self, before: Game, mover: Seat, task: Task, move: Move) -> Bool {
+  cost = if move is :inspect(_) { 1 } else if move is :pull(_) { 2 } else { 0 }
+  @board.step == before.board.step + Int(cost == 0)
+    and @board.dyes == before.board.dyes
+    and @board.points == before.board.points
+    and (every seat: Seat {
+      @board.coins[Int(seat)]
+        == before.board.coins[Int(seat)] - if seat == mover { cost } else { 0 }
+    })
+    and every machine: Machine {
+      @board.dials[Int(machine)]
+        == if move is :dial(temperature) and task == :dial(machine) {
+          some(temperature)
+        } else {
+          before.board.dials[Int(machine)]
+        }
+    }
+}
+
+// Where a move leaves the garments. One that's added leaves its hamper, and is a new card in the
+// machine that was named. One that's pulled goes back, and its card is noted with just what
+// everyone saw: how many had been played. Nothing else moves.
+spec fn Game.garments_follow(self, before: Game, move: Move) -> Bool {
+  @cards.size == before.cards.size + Int(move is :add(_, _))
+    and (every at, card in @cards {
+      if at == before.cards.size {
+        move is :add(garment, machine)
+          and card.garment == garment
+          and card.machine == machine
+          and card.pulled_after is none
+      } else if move == :pull(at + 1) {
+        card.garment == before.cards[at].garment
+          and card.machine is none
+          and card.pulled_after == @cards.size
+      } else {
+        card.garment == before.cards[at].garment
+          and card.machine == before.cards[at].machine
+          and card.pulled_after == before.cards[at].pulled_after
+      }
+    })
+    and every garment: Garment {
+      @is_in_hamper[Int(garment)] == match move {
+        :add(added, _) if added == garment => false
+        :pull(number) if @is_card(number, garment) => true
+        else => before.is_in_hamper[Int(garment)]
+      }
+    }
+}
+
+// What a move shows, and to whom. The mover sees the card that they play or inspect. Nobody else
+// sees anything new, nobody loses sight of a card, and no garment becomes public.
+spec fn Game.sight_follows(self, before: Game, mover: Seat, move: Move) -> Bool {
+  @is_washed == before.is_washed
+    and (every at in 0..@cards.size, seat in Seat.all {
+      @cards[at].is_seen_by[Int(seat)]
+        == if at < before.cards.size {
+          before.cards[at].is_seen_by[Int(seat)] or (seat == mover and move == :inspect(at + 1))
+        } else {
+          seat == mover
+        }
+    })
+    and every seat: Seat, garment: Garment {
+      @has_seen(seat, garment)
+        == (before.has_seen(seat, garment)
+          or (seat == mover and move is :inspect(number) and @is_card(number, garment)))
+    }
+}
+
+// Returns whether the card with this number is that garment.
+spec fn Game.is_card(self, number: Int, garment: Garment) -> Bool {
+  @cards.get(number - 1) is some(card) and card.garment == garment
+}
+
 // Makes a move for whoever's turn it is.
 pub fn Game.play(edit self, move: Move) {
   claim never panics
 
-  // Every fair move is accepted, and no other.
+  // Every fair move is accepted, and no other. One that's refused changes nothing.
   claim succeeds == (old self).is_fair(move)
-  claim if fails { identical(self, old self) }
-  claim if fails reason { (old self).refusal(move) == reason }
-
-  // A paid move leaves the turn with the mover, and any other ends it.
-  claim if succeeds {
-    @board.step == old @board.step + if move is :inspect(_) | :pull(_) { 0 } else { 1 }
+  claim if fails reason {
+    (old self).refusal(move) == reason and identical(self, old self)
   }
 
-  // A dial changes only on its own turn, to the temperature that was asked for.
-  claim every machine: Machine {
-    @board.dials[Int(machine)]
-      == if succeeds
-          and move is :dial(temperature)
-          and (old @board).turn() is :decide(_, :dial(asked))
-          and asked == machine {
-            some(temperature)
-          } else {
-            (old @board).dials[Int(machine)]
-          }
+  // One that's accepted has just these effects.
+  claim if succeeds and (old @board).turn() is :decide(mover, task) {
+    @board_follows(old self, mover, task, move)
+      and @garments_follow(old self, move)
+      and @sight_follows(old self, mover, move)
   }
 
-  // Only a wash moves dye or scores points.
-  claim @board.dyes == old @board.dyes and @board.points == old @board.points
-
-  // No move makes a garment public, however many have inspected it.
-  claim @is_washed == old @is_washed
-
-  // Nobody plays another's garment.
-  claim if succeeds and move is :add(garment, _) {
-    (old @board).turn() is :decide(seat, _) and @owner(garment) == seat
-  }
-
-  // Nobody pulls another's garment, and one that's pulled goes back to its owner's hamper.
-  claim if succeeds and move is :pull(number) {
-    (old @board).turn() is :decide(seat, _)
-      and @owner(@cards[number - 1].garment) == seat
-      and @is_in_hamper[Int(@cards[number - 1].garment)]
-  }
-
-  // A garment goes where it's put, and no move takes it out again but pulling that very card.
-  claim if succeeds and move is :add(garment, machine) { @load(machine).has(garment) }
-  claim @cards.size == (old @cards).size + Int(succeeds and move is :add(_, _))
-  claim if succeeds and move is :add(garment, machine) {
-    @cards[@cards.size - 1].garment == garment and @cards[@cards.size - 1].machine == machine
-  }
-
-  claim @cards.size >= (old @cards).size and every at, card in old @cards {
-    @cards[at].garment == card.garment
-      and @cards[at].machine == if succeeds and move == :pull(at + 1) { none } else { card.machine }
-  }
-
-  // A pull is noted with just what everyone saw: how many cards had been played.
-  claim every at, card in @cards {
-    card.pulled_after
-      == if succeeds and move == :pull(at + 1) {
-        some(@cards.size)
-      } else if at < (old @cards).size {
-        (old @cards)[at].pulled_after
-      } else {
-        none
-      }
-  }
-
-  // The hampers change only by the garment that was played or pulled.
-  claim every garment: Garment {
-    @is_in_hamper[Int(garment)] == (old @is_in_hamper)[Int(garment)]
-      or (move is :add(added, _) and added == garment)
-      or (move is :pull(number) and @cards[number - 1].garment == garment)
-  }
-
-  // The mover pays 1 coin to inspect and 2 to pull, and nobody pays anything else.
-  spec cost = if move is :inspect(_) { 1 } else if move is :pull(_) { 2 } else { 0 }
+  // Nobody plays or pulls another's garment.
   claim if succeeds and (old @board).turn() is :decide(mover, _) {
-    every seat: Seat {
-      @board.coins[Int(seat)]
-        == (old @board).coins[Int(seat)] - if seat == mover { cost } else { 0 }
-    }
-  }
-
-  // Whoever pays to inspect a card does see it.
-  claim if succeeds and move is :inspect(number) and (old @board).turn() is :decide(mover, _) {
-    @cards[number - 1].is_seen_by[Int(mover)] and @has_seen(mover, @cards[number - 1].garment)
-  }
-
-  // Nobody loses sight of a card, or has to pay to see their own.
-  claim every at, card in old @cards {
-    every seat: Seat {
-      if card.is_seen_by[Int(seat)] { @cards[at].is_seen_by[Int(seat)] }
-    }
-  }
-
-  claim if succeeds and move is :add(garment, _) {
-    @cards[@cards.size - 1].is_seen_by[Int(@owner(garment))]
-  }
-
-  // A move shows a face only to the mover, and only that of the card they played or inspected.
-  claim every seat: Seat, garment: Garment {
-    if @has_seen(seat, garment) != (old self).has_seen(seat, garment) {
-      (old @board).turn() is :decide(mover, _)
-        and seat == mover
-        and move is :inspect(number)
-        and @cards[number - 1].garment == garment
-    }
-  }
-
-  claim every at in 0..@cards.size, seat in Seat.all {
-    if @cards[at].is_seen_by[Int(seat)] and @owner(@cards[at].garment) != seat {
-      at < (old @cards).size
-        and @cards[at].garment == (old @cards)[at].garment
-        and ((old @cards)[at].is_seen_by[Int(seat)]
-          or (move == :inspect(at + 1)
-            and (old @board).turn() is :decide(mover, _)
-            and seat == mover))
-    }
+    (if move is :add(garment, _) { @owner(garment) == mover })
+      and (if move is :pull(number) { @owner(@cards[number - 1].garment) == mover })
   }
 
   if @refusal(move) is some(reason) { fail reason }
