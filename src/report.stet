@@ -63,17 +63,23 @@ fn complaint(view: View, roster: Roster, wash: Wash) -> Text? {
   garment = try ruined.max_by(garment => garment.pile.points)
   culprit = wash.culprit(wash.most_gained(garment)) else panic("a new stain has a culprit")
   (speaker, blamed) = (owner(view, garment), owner(view, culprit))
-  color = look(wash.after, garment)
+  stain = look(wash.after, garment)
+
+  // Each housemate has two lines, and changes between them by the week so as not to repeat one all
+  // game. The view is from after the wash, so after machine C it already has the next week's
+  // number.
+  is_even_week = view.board.week() % 2 == 0
   words = if blamed == speaker {
     "I meant to do that."
   } else {
-    match (speaker, view.board.week() % 2 == 0) {
+    match (speaker, is_even_week) {
       (:bea, false) => "My {garment.title}! I'm calling a house meeting."
       (:bea, true) => "I left a NOTE about the {culprit.name}."
-      (:otis, false) => "Honestly? I can pull off {color}."
+      (:otis, false) => "Honestly? I can pull off {stain}."
       (:otis, true) => "So that's how it is. I know where you keep your whites."
-      (_, false) => "I'm adding the {garment.name} to the spreadsheet."
-      (_, true) => "I did not order {color}."
+      (:priya, false) => "I'm adding the {garment.name} to the spreadsheet."
+      (:priya, true) => "I did not order {stain}."
+      (:you, _) => panic("the first seat is always a person's")
     }
   }
 

@@ -30,9 +30,12 @@ table mix(has_red: Bool, has_blue: Bool, has_yellow: Bool) -> Hue {
   _     | _     | _     => :brown
 }
 
-// A color shows if it's at least a fifth of the garment's dye.
+// A color shows in a stain if it's at least this much of all the dye that the garment holds.
+const visible_percent = 20
+
 fn hue(dyes: Dyes, garment: Garment) -> Hue {
-  shows = Color.all.map(color => 5 * dyes.drops(garment, color) >= total_drops(dyes, garment))
+  total = total_drops(dyes, garment)
+  shows = Color.all.map(color => 100 * dyes.drops(garment, color) >= visible_percent * total)
   mix(shows[0], shows[1], shows[2])
 }
 

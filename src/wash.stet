@@ -5,6 +5,9 @@ import ./dye { Dyes, has_no_repeats }
 // A stain shows once a garment holds this many drops, of all colors together.
 pub const stain_drops = 10
 
+// A color is blamed for a stain if it's at least this much of what the garment gained in that wash.
+const blamed_percent = 20
+
 pub fn total_drops(dyes: Dyes, garment: Garment) -> Int {
   claim result == Color.all.sum(color => dyes.drops(garment, color))
 
@@ -72,22 +75,16 @@ pub fn Wash.is_victim(self, garment: Garment) -> Bool {
   is_stained(@after, garment) and total_drops(@after, garment) > total_drops(@before, garment)
 }
 
-pub fn Wash.most_gained(self, garment: Garment) -> Color {
-  claim every color: Color { @lost(garment, result) <= @lost(garment, color) }
-
-  Color.all.min_by(color => @lost(garment, color)) else panic("there are three colors")
-}
-
 // A color that the garment lost counts as none.
 fn Wash.gained(self, garment: Garment, color: Color) -> Int { max(-@lost(garment, color), 0) }
 
-// Returns whether the garment is a victim, and this color is a fifth or more of all that it gained.
-fn Wash.is_victim_of(self, garment: Garment, color: Color) -> Bool {
+// Returns whether this color had a real part in making the garment a victim.
+fn Wash.shares_blame(self, color: Color, garment: Garment) -> Bool {
   claim result == @was_harmed_by(garment, color)
   claim if result { @lost(garment, color) < 0 }
 
   all_gained = @gained(garment, :red) + @gained(garment, :blue) + @gained(garment, :yellow)
-  @is_victim(garment) and 5 * @gained(garment, color) >= all_gained
+  @is_victim(garment) and 100 * @gained(garment, color) >= blamed_percent * all_gained
 }
 
 // Returns the garment that lost the most of this color, if any lost some.
@@ -135,10 +132,18 @@ pub fn Wash.culprits(self) -> List<(Color, Garment)> {
     Int(result[earlier].0) < Int(result[later].0)
   }
 
-  harmful = Color.all.filter(color => @load.any(garment => @is_victim_of(garment, color)))
+  harmful = Color.all.filter(color => @load.any(garment => @shares_blame(color, garment)))
 
   // A victim gained some of its color, so another garment lost some.
   prove every color in harmful { @load.any(garment => @lost(garment, color) > 0) }
 
   harmful.map(color => (color, @culprit(color) else panic("dye that was gained was also lost")))
+}
+
+// Returns the color that the garment gained the most of. It has no part in choosing the culprits,
+// but a complaint is about just one color, and it's this one.
+pub fn Wash.most_gained(self, garment: Garment) -> Color {
+  claim every color: Color { @lost(garment, result) <= @lost(garment, color) }
+
+  Color.all.min_by(color => @lost(garment, color)) else panic("there are three colors")
 }
