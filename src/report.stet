@@ -13,10 +13,6 @@ fn owner(view: View, garment: Garment) -> Seat {
   view.owners[Int(garment)] else panic("everyone has seen a garment that was washed")
 }
 
-fn owned(view: View, roster: Roster, garment: Garment) -> Text {
-  "{roster.possessive(owner(view, garment), view.seat)} {garment.title}"
-}
-
 // `view` is from after the wash, when its cards have been turned up.
 pub fn wash_lines(view: View, roster: Roster, machine: Machine, wash: Wash) -> List<Text> {
   if wash.load.is_empty() { return ["Machine {machine.letter} stands empty."] }
@@ -25,8 +21,9 @@ pub fn wash_lines(view: View, roster: Roster, machine: Machine, wash: Wash) -> L
   for garment in wash.load {
     (before, after) = (total_drops(wash.before, garment), total_drops(wash.after, garment))
     drops = if before == 0 and after == 0 { "" } else { "{before} -> {after} drops" }
+    name = roster.owned(garment, owner(view, garment), view.seat)
     lines.push(
-      "  {owned(view, roster, garment).pad_end(roster.name_width() + 20)}"
+      "  {name.pad_end(roster.name_width() + 20)}"
         + "{look(wash.after, garment).pad_end(20)}{drops.pad_end(20)}{outcome(wash, garment)}"
     )
   }
@@ -35,7 +32,8 @@ pub fn wash_lines(view: View, roster: Roster, machine: Machine, wash: Wash) -> L
   for (color, culprit) in culprits {
     lost = drops_text(wash.lost(culprit, color))
     verb = if culprit == color.source { "bled" } else { "passed on" }
-    lines.push("  The culprit: {owned(view, roster, culprit)}, which {verb} {lost} of {color}.")
+    name = roster.owned(culprit, owner(view, culprit), view.seat)
+    lines.push("  The culprit: {name}, which {verb} {lost} of {color}.")
   }
 
   if culprits.is_empty() { lines.push("  No new stains, and no culprit.") }
@@ -113,18 +111,13 @@ pub fn holder_lines(view: View, roster: Roster) -> List<Text> {
   for color in Color.all {
     lines.push(tally_line(dyes, color))
     for garment in dyes.holders(color) {
-      whose = known_possessive(view, roster, garment)
-      lines.push("{column(dyes.drops(garment, color), 13)} in {whose} {garment.title}")
+      // A dyed garment holds dye before anyone has seen it, so its owner may still be a secret.
+      name = roster.owned(garment, tracking.known_owner(view, garment), view.seat)
+      lines.push("{column(dyes.drops(garment, color), 13)} in {name}")
     }
   }
 
   lines
-}
-
-// A dyed garment holds dye before anyone has seen it, so its owner may still be a secret.
-fn known_possessive(view: View, roster: Roster, garment: Garment) -> Text {
-  [seat] = tracking.suspects(view, garment) else return "somebody's"
-  roster.possessive(seat, view.seat)
 }
 
 fn column(number: Int, width: Size) -> Text { "{number}".pad_start(width) }
@@ -142,14 +135,15 @@ pub fn final_lines(standings: [Standing], dyes: Dyes, roster: Roster, viewer: Se
 
   lines.push("")
   for standing in ranked {
-    whose = roster.possessive(standing.seat, viewer)
-    if standing.wardrobe.has(:sock) { lines.push("It was {whose} red sock.") }
+    if standing.wardrobe.has(:sock) {
+      lines.push("It was {roster.owned(:sock, standing.seat, viewer)}.")
+    }
   }
 
   for standing in ranked {
-    whose = roster.possessive(standing.seat, viewer)
     for garment in standing.wardrobe.filter(garment => is_stained(dyes, garment)) {
-      lines.push("  Stained for good: {whose} {garment.title}, in {look(dyes, garment)}.")
+      name = roster.owned(garment, standing.seat, viewer)
+      lines.push("  Stained for good: {name}, in {look(dyes, garment)}.")
     }
   }
 

@@ -1,5 +1,6 @@
-// Who sits in each seat, a person or the computer, and what they're called.
+// Who sits in each seat, a person or the computer, and all the words that they're called by.
 import ./board { Board, Seat }
+import ./deck { Garment }
 
 // The people's names, in the order of their seats. It's empty if you play alone.
 pub type Roster { pub readonly players: List<Text> }
@@ -21,8 +22,12 @@ pub fn Roster.parse(list: Str) -> Roster {
   if not roster.players.all(name => is_name(name)) { fail BadList.bad_name }
 
   names = Set.of(Seat.all.map(seat => roster.name(seat).lower_ascii()))
+
+  // These two stand in for names, in `title` and `possessive`. A player who had one would be
+  // mistaken for the viewer, or would seem to own every garment whose owner is a secret.
   if names.has("you") { fail BadList.named_you }
   if names.has("somebody") { fail BadList.named_somebody }
+
   if names.size < Seat.all.size { fail BadList.name_taken }
   roster
 }
@@ -60,8 +65,20 @@ pub fn Roster.title(self, seat: Seat, viewer: Seat?) -> Text {
   if seat == viewer { "You" } else { @name(seat) }
 }
 
-pub fn Roster.possessive(self, seat: Seat, viewer: Seat?) -> Text {
+// Returns "your" or "Bea's", or "somebody's" for an owner who's still a secret.
+pub fn Roster.possessive(self, owner: Seat?, viewer: Seat?) -> Text {
+  seat = owner else return "somebody's"
   if seat == viewer { "your" } else { "{@name(seat)}'s" }
+}
+
+// Returns the possessive that needs no noun, as in "one of yours" or "one of Bea's".
+pub fn Roster.possessive_pronoun(self, owner: Seat, viewer: Seat?) -> Text {
+  if owner == viewer { "yours" } else { @possessive(owner, viewer) }
+}
+
+// Returns a garment with its owner, as in "your red sock".
+pub fn Roster.owned(self, garment: Garment, owner: Seat?, viewer: Seat?) -> Text {
+  "{@possessive(owner, viewer)} {garment.title}"
 }
 
 // Returns the room that a column leaves for a name. Short names don't narrow it.

@@ -18,9 +18,8 @@ fn condition(view: View, garment: Garment) -> Text {
 
 fn card_text(view: View, roster: Roster, number: Int) -> Text {
   card = view.cards[number - 1]
-  whose = roster.possessive(card.owner, view.seat)
-  garment = card.face else return "{whose}, face down"
-  "{whose} {garment.title} ({condition(view, garment)})"
+  garment = card.face else return "{roster.possessive(card.owner, view.seat)}, face down"
+  "{roster.owned(garment, card.owner, view.seat)} ({condition(view, garment)})"
 }
 
 // Returns the odds on the three garments that are the greatest unseen danger in a machine.
@@ -133,14 +132,12 @@ pub fn announce(view: View, roster: Roster, mover: Seat, move: Move) -> Text {
     :done => "{who} stand{s} back."
     :inspect(number) if mover == view.seat =>
       "{who} pay{s} {inspect_price} to inspect #{number}. It's {card_text(view, roster, number)}."
-    :inspect(number) => "{who} pay{s} {inspect_price} to inspect #{number}, one of {owner_word(view, roster, number)}."
+    :inspect(number) => {
+      whose = roster.possessive_pronoun(view.cards[number - 1].owner, view.seat)
+      "{who} pay{s} {inspect_price} to inspect #{number}, one of {whose}."
+    }
     :pull(number) => "{who} pay{s} {pull_price} and pull{s} #{number} out."
   }
-}
-
-fn owner_word(view: View, roster: Roster, number: Int) -> Text {
-  owner = view.cards[number - 1].owner
-  if owner == view.seat { "yours" } else { roster.possessive(owner, view.seat) }
 }
 
 // The move that's announced names its garment, but the words don't give it away.

@@ -13,6 +13,12 @@ pub fn suspects(view: View, garment: Garment) -> List<Seat> {
   Seat.all.filter(seat => not garment.pile.garments().any(other => view.owners[Int(other)] == seat))
 }
 
+// Returns a garment's owner, if they've been seen with it or nobody else is left.
+pub fn known_owner(view: View, garment: Garment) -> Seat? {
+  [owner] = suspects(view, garment) else return none
+  owner
+}
+
 // One way that a housemate's week could have gone: the hamper that they began with, and each card
 // that they played, by its position in the view. A pile stands for their garment from that pile.
 data Week { hamper: List<Pile>, played: List<(Int, Pile)> = [] }
