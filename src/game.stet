@@ -145,7 +145,7 @@ spec fn Game.is_table_in(self, view: View) -> Bool {
 }
 
 pub fn Game.view(self, viewer: Seat) -> View {
-  claim result.seat == viewer and @is_table_in(result)
+  claim result.viewer == viewer and @is_table_in(result)
 
   // What it shows is true, and it leaves out nothing that the housemate has seen.
   claim every garment: Garment {
@@ -159,25 +159,19 @@ pub fn Game.view(self, viewer: Seat) -> View {
   }
 
   hamper = Garment.all.filter(garment => @can_load(viewer, garment))
-  View {
-    seat: viewer,
-    board: @board,
-    hamper,
-    cards: @card_views(viewer),
-    owners: @known_owners(viewer),
-  }
+  View { viewer, board: @board, hamper, cards: @card_views(viewer), owners: @known_owners(viewer) }
 }
 
 // Returns what everyone knows: the backs of the cards, and whose garments have been washed.
 pub fn Game.public_view(self) -> View {
-  claim result.seat is none and @is_table_in(result)
+  claim result.viewer is none and @is_table_in(result)
   claim result.hamper.is_empty() and every card in result.cards { card.face is none }
   claim every at in 0..garment_count {
     result.owners[at] == if @is_washed[at] { some(@owners[at]) } else { none }
   }
 
   View {
-    seat: none,
+    viewer: none,
     board: @board,
     hamper: [],
     cards: @card_views(none),

@@ -38,7 +38,7 @@ fn mean(values: [F64]) -> F64 { values.sum() / F64(values.size) }
 
 pub fn choose(view: View, edit rng: random.Rng) -> Move {
   // A housemate is never handed someone else's view.
-  require view.board.turn() is :decide(mover, _) and mover == view.seat
+  require view.board.turn() is :decide(mover, _) and mover == view.viewer
 
   :decide(_, task) = view.board.turn() else panic("it's a housemate's turn")
   tracker = Tracker(view)
@@ -64,14 +64,14 @@ fn value(view: View, guess: Guess, load: [Garment], temperature: Temperature) ->
   load.sum(garment => {
     kept = kept_points(wash.after, garment) - kept_points(wash.before, garment)
     gain = F64(wash.points(garment) + kept)
-    if guess.owners[Int(garment)] == view.seat { gain } else { -spite(view.viewer()) * gain }
+    if guess.owners[Int(garment)] == view.viewer { gain } else { -spite(view.viewer_seat()) * gain }
   })
 }
 
 // Adds the cards that the others have yet to play this week, leaving room for one of the viewer's.
 fn add_rivals_to_come(view: View, edit guess: Guess, edit rng: random.Rng) {
   for seat in Seat.all {
-    if seat == view.seat { continue }
+    if seat == view.viewer { continue }
 
     unplayed =
       guess.hampers[Int(seat)].filter(garment => { not guess.loads.any(load => load.has(garment)) })
@@ -92,7 +92,7 @@ fn prospect(view: View, guesses: [Guess], machine: Machine, added: [Garment]) ->
     mean(guesses.map(guess => value(view, guess, guess.loads[Int(machine)] + added, temperature)))
   })
 
-  if view.board.dial_setter(machine) != view.seat { return mean(by_temperature) }
+  if view.board.dial_setter(machine) != view.viewer { return mean(by_temperature) }
 
   by_temperature.max_by(worth => worth) else panic("there are three temperatures")
 }
@@ -126,7 +126,7 @@ fn pull_plans(view: View, guesses: [Guess], machine: Machine) -> List<Plan> {
 
   temperature = view.board.dials[Int(machine)] else panic("every dial is set before the last call")
   for at, card in view.cards {
-    if card.machine != machine or card.owner != view.seat { continue }
+    if card.machine != machine or card.owner != view.viewer { continue }
 
     gains = guesses.map(guess => {
       load = guess.loads[Int(machine)]
@@ -154,8 +154,9 @@ fn decide(view: View, guesses: [Guess], machine: Machine, plans: [Plan]) -> Move
   for at, card in view.cards {
     if card.machine != machine or card.face is not none { continue }
 
-    worth =
-      worth_knowing(view, guesses, at + 1, plans) - F64(inspect_price) + curiosity(view.viewer())
+    worth = worth_knowing(view, guesses, at + 1, plans)
+      - F64(inspect_price)
+      + curiosity(view.viewer_seat())
     if worth > to_beat { (move, to_beat) = (:inspect(at + 1), worth) }
   }
 

@@ -9,7 +9,7 @@ fn beas_view(turn: Int, known: [(Garment, Seat)], otis_played: Garment?) -> View
   for (garment, seat) in known { owners[Int(garment)] = seat }
   owners[Int(Garment.shirt)] = :bea
   View {
-    seat: :bea,
+    viewer: :bea,
     board: Board { step: turn, dials: [:cold, :hot, :cold], dyes: Dyes.new() },
     hamper: [],
     cards: [

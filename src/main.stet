@@ -179,7 +179,7 @@ fn Session.housemate_move(edit self, seat: Seat, viewer: Seat?) uses Console {
   // The move may name a face-down card, so all that's printed is its announcement to the viewer.
   claim Console.line never called
   claim before Console.print(line) {
-    any screen.announce(seen, _, _, _) returned words { seen.seat == viewer and line == words }
+    any screen.announce(seen, _, _, _) returned words { seen.viewer == viewer and line == words }
   }
 
   move = housemate_choice(@game, edit @rng)
@@ -232,7 +232,7 @@ fn Session.run_machine(edit self, machine: Machine) {
   claim @game.board.step == old @game.board.step + 1 and Game.run_machine.calls.size == 1
 
   wash = @game.run_machine()
-  lines = report.wash_lines(view_for(@game, @roster.watcher()), @roster, machine, wash)
+  lines = report.wash_lines(view_for(@game, @roster.default_viewer()), @roster, machine, wash)
   print(@roster, [""] + lines)
   @washes[Int(machine)] = lines
 }
@@ -243,7 +243,7 @@ fn Session.play_week(edit self) {
   print(@roster, ["", "=== Week {@game.board.week()} of {weeks} ==="])
   while @game.board.turn() is :decide(seat, task) {
     if not @roster.is_person(seat) {
-      @housemate_move(seat, viewer: @roster.watcher())
+      @housemate_move(seat, viewer: @roster.default_viewer())
     } else if @roster.is_shared() {
       @private_turns(seat)
     } else {
@@ -264,7 +264,7 @@ fn Session.tally_and_pause(edit self) {
   claim (fails :signal | :unreadable(_)) == io.Reader.read_line failed
   claim (fails :unreadable(_)) == was_unreadable()
 
-  view = view_for(@game, @roster.watcher())
+  view = view_for(@game, @roster.default_viewer())
   print(@roster, ["", report.dye_heading] + report.dye_lines(view.board.dyes))
   print(@roster, [report.score_line(view, @roster)])
   prompt = "> Enter to go on. Or look a, b or c to see a wash again."
@@ -297,7 +297,7 @@ fn print_final_count(game: Game, seed: Int, roster: Roster) {
   proved require game.board.turn() == :over
 
   standings = Seat.all.map(seat => game.standing(seat))
-  count = report.final_lines(standings, game.board.dyes, roster, roster.watcher())
+  count = report.final_lines(standings, game.board.dyes, roster, roster.default_viewer())
   print(roster, ["", "=== The final count ==="] + count)
   print_replay(seed, roster)
 }

@@ -104,7 +104,7 @@ pub fn Setup.played_directly(self, asides: Str = "") -> Played {
   roster = @roster()
   var game = Game(@seed), theirs = random.stream(@seed, 1), yours = random.new(0)
   var lines = List<Text>(), reports = List<Text>(), moves = List<(Seat, Move)>()
-  var at_keyboard = roster.watcher()
+  var at_keyboard = roster.default_viewer()
   while game.board.turn() != :over {
     if game.board.turn() is :decide(seat, _) {
       edit rng = if roster.is_person(seat) { yours } else { theirs }
@@ -118,9 +118,9 @@ pub fn Setup.played_directly(self, asides: Str = "") -> Played {
       game.play(move)
       moves.push((seat, move))
     } else if game.board.turn() is :wash(machine) {
-      at_keyboard = roster.watcher()
+      at_keyboard = roster.default_viewer()
       wash = game.run_machine()
-      view = view_for(game, roster.watcher())
+      view = view_for(game, roster.default_viewer())
       reports.push(report.wash_lines(view, roster, machine, wash).join("\n"))
       if game.board.step % steps_per_week == 0 { lines.push("Enter") }
     }

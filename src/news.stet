@@ -12,16 +12,21 @@ pub type News { items: List<Item> }
 pub fn News.new() -> News { News { items: [] } }
 
 pub fn News.record(edit self, mover: Seat, task: Task, move: Move, take after: View) {
-  proved require after.seat is none
+  proved require after.viewer is none
 
   @items.push(Item { mover, task, move, after })
 }
 
-// Tells a housemate what the others have done since their own last move.
-pub fn News.missed_by(self, seat: Seat, roster: Roster) -> List<Text> {
-  first = if @items.find_last_where(item => item.mover == seat) is some(own) { own + 1 } else { 0 }
+// Tells the viewer what the others have done since their own last move.
+pub fn News.missed_by(self, viewer: Seat, roster: Roster) -> List<Text> {
+  first = if @items.find_last_where(item => item.mover == viewer) is some(own) {
+    own + 1
+  } else {
+    0
+  }
+
   @items[first..].map(
-    item => screen.announce(View { ..item.after, seat }, roster, item.mover, item.move)
+    item => screen.announce(View { ..item.after, viewer }, roster, item.mover, item.move)
   )
 }
 

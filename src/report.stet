@@ -4,7 +4,7 @@ import ./deck { Color, Garment }
 import ./dye { Dyes }
 import ./game { Standing }
 import ./roster { Roster }
-import ./shade { drops_text, look }
+import ./shade { drops_text, appearance }
 import ./tracking
 import ./view { View }
 import ./wash { Wash, is_stained, total_drops }
@@ -21,10 +21,10 @@ pub fn wash_lines(view: View, roster: Roster, machine: Machine, wash: Wash) -> L
   for garment in wash.load {
     (before, after) = (total_drops(wash.before, garment), total_drops(wash.after, garment))
     drops = if before == 0 and after == 0 { "" } else { "{before} -> {after} drops" }
-    name = roster.owned(garment, owner(view, garment), view.seat)
+    name = roster.owned(garment, owner(view, garment), view.viewer)
     lines.push(
       "  {name.pad_end(roster.name_width() + 20)}"
-        + "{look(wash.after, garment).pad_end(20)}{drops.pad_end(20)}{outcome(wash, garment)}"
+        + "{appearance(wash.after, garment).pad_end(20)}{drops.pad_end(20)}{outcome(wash, garment)}"
     )
   }
 
@@ -32,7 +32,7 @@ pub fn wash_lines(view: View, roster: Roster, machine: Machine, wash: Wash) -> L
   for (color, culprit) in culprits {
     lost = drops_text(wash.lost(culprit, color))
     verb = if culprit == color.source { "bled" } else { "passed on" }
-    name = roster.owned(culprit, owner(view, culprit), view.seat)
+    name = roster.owned(culprit, owner(view, culprit), view.viewer)
     lines.push("  The culprit: {name}, which {verb} {lost} of {color}.")
   }
 
@@ -61,7 +61,7 @@ fn complaint(view: View, roster: Roster, wash: Wash) -> Text? {
   garment = try ruined.max_by(garment => garment.pile.points)
   culprit = wash.culprit(wash.most_gained(garment)) else panic("a new stain has a culprit")
   (speaker, blamed) = (owner(view, garment), owner(view, culprit))
-  stain = look(wash.after, garment)
+  stain = appearance(wash.after, garment)
 
   // Each housemate has two lines, and changes between them by the week so as not to repeat one all
   // game. The view is from after the wash, so after machine C it already has the next week's
@@ -88,7 +88,7 @@ fn complaint(view: View, roster: Roster, wash: Wash) -> Text? {
 pub fn score_line(view: View, roster: Roster) -> Text {
   scores = Seat.all.map(seat => {
     (points, coins) = (view.board.points[Int(seat)], view.board.coins[Int(seat)])
-    "{roster.title(seat, view.seat)} {points} ({coins})"
+    "{roster.title(seat, view.viewer)} {points} ({coins})"
   })
 
   "Points (and coins): {scores.join(", ")}"
@@ -112,7 +112,7 @@ pub fn holder_lines(view: View, roster: Roster) -> List<Text> {
     lines.push(tally_line(dyes, color))
     for garment in dyes.holders(color) {
       // A dyed garment holds dye before anyone has seen it, so its owner may still be a secret.
-      name = roster.owned(garment, tracking.known_owner(view, garment), view.seat)
+      name = roster.owned(garment, tracking.known_owner(view, garment), view.viewer)
       lines.push("{column(dyes.drops(garment, color), 13)} in {name}")
     }
   }
@@ -143,7 +143,7 @@ pub fn final_lines(standings: [Standing], dyes: Dyes, roster: Roster, viewer: Se
   for standing in ranked {
     for garment in standing.wardrobe.filter(garment => is_stained(dyes, garment)) {
       name = roster.owned(garment, standing.seat, viewer)
-      lines.push("  Stained for good: {name}, in {look(dyes, garment)}.")
+      lines.push("  Stained for good: {name}, in {appearance(dyes, garment)}.")
     }
   }
 

@@ -13,7 +13,7 @@ fn after_washing(wash: Wash) -> View {
     }
   }
 
-  View { seat: :you, board: Board { dyes: wash.after }, hamper: [], cards: [], owners }
+  View { viewer: :you, board: Board { dyes: wash.after }, hamper: [], cards: [], owners }
 }
 
 fn printed(wash: Wash) -> Text { wash_lines(after_washing(wash), alone, :b, wash).join("\n") }
@@ -63,7 +63,7 @@ test "a complaint blames the culprit, and nobody else" {
 
 test "the score line has each housemate's own points and coins" {
   board = Board { dyes: Dyes.new(), points: [9, 16, 0, 12], coins: [5, 3, 6, 0] }
-  expect score_line(View { seat: :you, board, hamper: [], cards: [], owners: [none; 24] }, alone)
+  expect score_line(View { viewer: :you, board, hamper: [], cards: [], owners: [none; 24] }, alone)
     == "Points (and coins): You 9 (5), Bea 16 (3), Otis 0 (6), Priya 12 (0)"
 }
 

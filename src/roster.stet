@@ -52,7 +52,7 @@ pub fn Roster.next_person(self, board: Board) -> Seat? {
 }
 
 // Returns whom the screen is for when nobody has been handed the keyboard. None is everyone.
-pub fn Roster.watcher(self) -> Seat? {
+pub fn Roster.default_viewer(self) -> Seat? {
   if @is_shared() { none } else { :you }
 }
 

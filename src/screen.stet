@@ -2,7 +2,7 @@
 import ./board { Machine, Move, Seat, Task, inspect_price, machine_capacity, pull_price }
 import ./deck { Garment }
 import ./roster { Roster }
-import ./shade { drops_text, look }
+import ./shade { drops_text, appearance }
 import ./tracking { Tracker }
 import ./view { View }
 import ./wash { stain_drops, total_drops }
@@ -13,13 +13,17 @@ const warning_drops = 3 * stain_drops
 // Returns how a garment looks, and its dye, as in "blush pink, 32 drops".
 fn condition(view: View, garment: Garment) -> Text {
   (dyes, drops) = (view.board.dyes, total_drops(view.board.dyes, garment))
-  if drops == 0 { look(dyes, garment) } else { "{look(dyes, garment)}, {drops_text(drops)}" }
+  if drops == 0 {
+    appearance(dyes, garment)
+  } else {
+    "{appearance(dyes, garment)}, {drops_text(drops)}"
+  }
 }
 
 fn card_text(view: View, roster: Roster, number: Int) -> Text {
   card = view.cards[number - 1]
-  garment = card.face else return "{roster.possessive(card.owner, view.seat)}, face down"
-  "{roster.owned(garment, card.owner, view.seat)} ({condition(view, garment)})"
+  garment = card.face else return "{roster.possessive(card.owner, view.viewer)}, face down"
+  "{roster.owned(garment, card.owner, view.viewer)} ({condition(view, garment)})"
 }
 
 // Returns the odds on the three garments that are the greatest unseen danger in a machine.
@@ -46,7 +50,7 @@ fn machine_lines(view: View, roster: Roster, machine: Machine) -> List<Text> {
   dial = if view.board.dials[Int(machine)] is some(temperature) {
     "set to {temperature}"
   } else {
-    "{roster.possessive(setter, view.seat)} dial"
+    "{roster.possessive(setter, view.viewer)} dial"
   }
 
   count = view.cards.count(card => card.machine == machine)
@@ -57,7 +61,7 @@ fn machine_lines(view: View, roster: Roster, machine: Machine) -> List<Text> {
     }
   }
 
-  if view.seat is none { return lines }
+  if view.viewer is none { return lines }
 
   odds = warnings(view, machine)
   if not odds.is_empty() { lines.push("      could hide: {odds.join(", ")}") }
@@ -74,7 +78,7 @@ pub fn table_lines(view: View, roster: Roster) -> List<Text> {
   if view.board.turn() == :over { return ["All the washing is done."] }
 
   var lines = Machine.all.flat_map(machine => machine_lines(view, roster, machine))
-  if view.seat is not none and view.board.turn() is :decide(_, :load) {
+  if view.viewer is not none and view.board.turn() is :decide(_, :load) {
     lines.push("Your hamper")
     for garment in view.hamper { lines.push(garment_line(view, garment)) }
   }
@@ -99,7 +103,7 @@ pub fn prompt(view: View, task: Task) -> Text {
 // Returns what the viewer knows of the deal, by the same tracking that the housemates use.
 pub fn note_lines(view: View, roster: Roster) -> List<Text> {
   suspects = Garment.all.map(garment => {
-    tracking.suspects(view, garment).map(seat => roster.title(seat, view.seat)).join(" or ")
+    tracking.suspects(view, garment).map(seat => roster.title(seat, view.viewer)).join(" or ")
   })
 
   width = suspects.map(names => max(names.size + 3, 23)).max() else panic("there are garments")
@@ -114,7 +118,7 @@ pub fn note_lines(view: View, roster: Roster) -> List<Text> {
 
 // Describes a move that was just made. `view` is from after it.
 pub fn announce(view: View, roster: Roster, mover: Seat, move: Move) -> Text {
-  (who, s) = (roster.title(mover, view.seat), if mover == view.seat { "" } else { "s" })
+  (who, s) = (roster.title(mover, view.viewer), if mover == view.viewer { "" } else { "s" })
   match move {
     :add(_, machine) => {
       what = if view.cards.last()?.face is some(garment) {
@@ -130,10 +134,10 @@ pub fn announce(view: View, roster: Roster, mover: Seat, move: Move) -> Text {
       "{who} set{s} machine {machine.letter} to {temperature}."
     }
     :done => "{who} stand{s} back."
-    :inspect(number) if mover == view.seat =>
+    :inspect(number) if mover == view.viewer =>
       "{who} pay{s} {inspect_price} to inspect #{number}. It's {card_text(view, roster, number)}."
     :inspect(number) => {
-      whose = roster.possessive_pronoun(view.cards[number - 1].owner, view.seat)
+      whose = roster.possessive_pronoun(view.cards[number - 1].owner, view.viewer)
       "{who} pay{s} {inspect_price} to inspect #{number}, one of {whose}."
     }
     :pull(number) => "{who} pay{s} {pull_price} and pull{s} #{number} out."

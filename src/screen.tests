@@ -13,7 +13,7 @@ fn example_view() -> View {
 
   owners[Int(Garment.jeans)] = :bea
   View {
-    seat: :you,
+    viewer: :you,
     board: Board { step: 4, dyes: Dyes.new(), coins: [5, 6, 6, 6] },
     hamper: [:towel, :vest, :hoodie],
     cards: [
@@ -102,7 +102,7 @@ test "a move is announced without what only its mover saw" {
 
 test "the viewer is \"you\" in any seat, and everyone else is named" {
   roster = Roster.parse("Ann,Raj")
-  var view = View { ..example_view(), seat: :bea }
+  var view = View { ..example_view(), viewer: :bea }
   view.cards[0].face = none
   expect table_lines(view, roster).first_items(4) == [
     "Machine A, 2 of 5, Ann's dial",
@@ -126,7 +126,7 @@ test "long names widen the notes" {
 
 test "the public table has no hamper and no odds" {
   cards: List<CardView> = [CardView { owner: :you, machine: :a, face: none }]
-  view = View { ..example_view(), seat: none, hamper: [], cards, owners: [none; 24] }
+  view = View { ..example_view(), viewer: none, hamper: [], cards, owners: [none; 24] }
   expect table_lines(view, Roster.parse("Ann,Raj")).join("\n") == """
     Machine A, 1 of 5, Ann's dial
        #1 Ann's, face down

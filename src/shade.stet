@@ -40,7 +40,7 @@ fn hue(dyes: Dyes, garment: Garment) -> Hue {
 }
 
 // Returns how a garment looks, such as "clean" or "blush pink".
-pub fn look(dyes: Dyes, garment: Garment) -> Text {
+pub fn appearance(dyes: Dyes, garment: Garment) -> Text {
   drops = total_drops(dyes, garment)
   if garment.pile == :dyed {
     return if drops > 0 { "bleeds" } else { "colorfast" }
@@ -102,6 +102,7 @@ test "dyes mix, and more of them makes a deeper shade" {
   dyes.wash([:jeans, :scarf, :tee], :warm)
   dyes.wash([:sock, :towel], :hot)
   dyes.wash([:towel, :boxers, :tee], :cold)
-  looks = [Garment.towel, :tee, :boxers, :shirt, :sock, :hoodie].map(garment => look(dyes, garment))
+  looks =
+    [Garment.towel, :tee, :boxers, :shirt, :sock, :hoodie].map(garment => appearance(dyes, garment))
   expect looks == ["flamingo pink", "mushroom", "blush pink", "clean", "bleeds", "colorfast"]
 }

@@ -1,10 +1,10 @@
 import ./deck { Temperature }
 
-// Returns the tee's drops and its look, after one wash with these garments.
+// Returns the tee's drops and its appearance, after one wash with these garments.
 fn tee_after(others: [Garment], temperature: Temperature) -> (Int, Text) {
   var dyes = Dyes.new()
   dyes.wash(others + [:tee], temperature)
-  (total_drops(dyes, :tee), look(dyes, :tee))
+  (total_drops(dyes, :tee), appearance(dyes, :tee))
 }
 
 test tee_after {
@@ -22,5 +22,5 @@ test "a red that has faded mixes with the other dyes" {
   dyes.wash([:sock], :hot)
   (source, shade) = each((Garment.jeans, "lavender"), (Garment.scarf, "salmon"))
   dyes.wash([:sock, source, :tee], :hot)
-  expect look(dyes, :tee) == shade
+  expect appearance(dyes, :tee) == shade
 }

@@ -9,7 +9,7 @@ import ./wash
 fn view_of(known: [(Garment, Seat)], cards: [CardView]) -> View {
   var owners: [Seat?; garment_count] = [none; garment_count]
   for (garment, seat) in known { owners[Int(garment)] = seat }
-  View { seat: :you, board: Board { dyes: Dyes.new() }, hamper: [], cards: copy cards, owners }
+  View { viewer: :you, board: Board { dyes: Dyes.new() }, hamper: [], cards: copy cards, owners }
 }
 
 fn face_down(owner: Seat, machine: Machine) -> CardView { CardView { owner, machine, face: none } }
@@ -135,13 +135,14 @@ fn model_chance(view: View, stories: [List<Story>], machine: Machine, garment: G
 }
 
 // This may be against the rules, and then the referee refuses it.
-fn any_move(view: View, watcher: View, edit rng: random.Rng) -> Move {
+fn any_move(view: View, viewers_view: View, edit rng: random.Rng) -> Move {
   if rng.chance(0.3) { return :inspect(rng.between(1, 12)) }
   if rng.chance(0.1) { return :pull(rng.between(1, 12)) }
 
   // A pull tells the most when the card was seen, which would seldom happen by chance.
-  for at, card in watcher.cards {
-    is_caught = card.owner == view.seat and view.seat != watcher.seat and card.face is not none
+  for at, card in viewers_view.cards {
+    is_caught =
+      card.owner == view.viewer and view.viewer != viewers_view.viewer and card.face is not none
     if is_caught and rng.chance(0.6) { return :pull(at + 1) }
   }
 

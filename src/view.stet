@@ -9,7 +9,7 @@ import ./deck { Garment, garment_count }
 pub data CardView { owner: Seat, machine: Machine?, face: Garment?, pulled_after: Size? = none }
 
 pub data View {
-  seat: Seat?,  // none in the public view
+  viewer: Seat?,  // none in the public view
   board: Board,
   hamper: List<Garment>,
   cards: List<CardView>,
@@ -20,6 +20,7 @@ pub fn View.has_room(self, machine: Machine) -> Bool {
   @cards.count(card => card.machine == machine) < machine_capacity
 }
 
-pub fn View.viewer(self) -> Seat { @seat else panic("nobody plays from the public view") }
+// Returns the viewer, for a view that's known to be a housemate's.
+pub fn View.viewer_seat(self) -> Seat { @viewer else panic("nobody plays from the public view") }
 
-pub fn View.coins(self) -> Int { @board.coins[Int(@viewer())] }
+pub fn View.coins(self) -> Int { @board.coins[Int(@viewer_seat())] }
