@@ -265,7 +265,7 @@ fn Session.tally_and_pause(edit self) {
   claim (fails :unreadable(_)) == was_unreadable()
 
   view = view_for(@game, @roster.default_viewer())
-  print(@roster, ["", report.dye_heading] + report.dye_lines(view.board.dyes))
+  print(@roster, [""] + report.tally_lines(view.board.dyes))
   print(@roster, [report.score_line(view, @roster)])
   prompt = "> Enter to go on. Or look a, b or c to see a wash again."
   loop {

@@ -94,30 +94,36 @@ pub fn score_line(view: View, roster: Roster) -> Text {
   "Points (and coins): {scores.join(", ")}"
 }
 
-pub const dye_heading = "Where the dye is"
-
-pub fn dye_lines(dyes: Dyes) -> List<Text> { Color.all.map(color => tally_line(dyes, color)) }
-
-fn tally_line(dyes: Dyes, color: Color) -> Text {
-  (held, rinsed) = (dyes.in_clothes(color), dyes.rinsed(color))
-  "  {color.name.pad_end(7)}{column(held, 4)} drops in clothes + {column(rinsed, 4)} rinsed away"
-    + " = {column(held + rinsed, 4)}"
-}
+// Returns the tally of each color, as it's printed after a week's washes.
+pub fn tally_lines(dyes: Dyes) -> List<Text> { dye_table(dyes, _ => []) }
 
 // Returns the tally, with the garments that hold each color listed under its line.
 pub fn holder_lines(view: View, roster: Roster) -> List<Text> {
   dyes = view.board.dyes
-  var lines: List<Text> = [dye_heading]
+  dye_table(dyes, color => dyes.holders(color).map(garment => {
+    // A dyed garment holds dye before anyone has seen it, so its owner may still be a secret.
+    name = roster.owned(garment, tracking.known_owner(view, garment), view.viewer)
+    dye_row("", dyes.drops(garment, color), "in {name}")
+  }))
+}
+
+fn dye_table(dyes: Dyes, rows_under: fn(Color) -> List<Text>) -> List<Text> {
+  var lines: List<Text> = ["Where the dye is"]
   for color in Color.all {
-    lines.push(tally_line(dyes, color))
-    for garment in dyes.holders(color) {
-      // A dyed garment holds dye before anyone has seen it, so its owner may still be a secret.
-      name = roster.owned(garment, tracking.known_owner(view, garment), view.viewer)
-      lines.push("{column(dyes.drops(garment, color), 13)} in {name}")
-    }
+    (held, rinsed) = (dyes.in_clothes(color), dyes.rinsed(color))
+    sum = "{column(rinsed, drops_width)} rinsed away = {column(held + rinsed, drops_width)}"
+    lines.push(dye_row(color.name, held, "drops in clothes + {sum}"))
+    lines += rows_under(color)
   }
 
   lines
+}
+
+const drops_width = 4
+
+// Every row is laid out here, so that a holder's drops line up under their color's.
+fn dye_row(label: Str, drops: Int, words: Str) -> Text {
+  "  {label.pad_end(7)}{column(drops, drops_width)} {words}"
 }
 
 fn column(number: Int, width: Size) -> Text { "{number}".pad_start(width) }

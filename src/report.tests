@@ -78,7 +78,8 @@ test "a harmless wash has no culprit" {
 }
 
 test "the tally accounts for every drop" {
-  expect dye_lines(Wash(Dyes.new(), [:sock, :towel], :hot).after) == [
+  expect tally_lines(Wash(Dyes.new(), [:sock, :towel], :hot).after) == [
+    "Where the dye is",
     "  red     825 drops in clothes +  675 rinsed away = 1500",
     "  blue    200 drops in clothes +    0 rinsed away =  200",
     "  yellow  120 drops in clothes +    0 rinsed away =  120",
