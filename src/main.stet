@@ -6,7 +6,7 @@ import cli
 import io
 import random
 import sockets
-import ./board { Machine, Move, Seat, Task, steps_per_week, weeks }
+import ./board { Machine, Move, Seat, Task, first_wash, steps_per_week, weeks }
 import ./command { Command }
 import ./game { Game }
 import ./guide
@@ -130,7 +130,13 @@ fn ask(
   prompt: Str,
   is_wanted: fn(Command) -> Bool,
 ) -> Command {
+  claim succeeds == (last command.parse returned some(typed) and is_wanted(typed))
+  claim (fails :signal | :unreadable(_)) == io.Reader.read_line failed
+  claim (fails :unreadable(_)) == was_unreadable()
+
   loop {
+    invariant not (last command.parse returned some(earlier) and is_wanted(earlier))
+
     typed = read_command(edit input, prompt)
     if typed is some(wanted) and is_wanted(wanted) { return wanted }
     answer(typed, view, roster)
@@ -154,6 +160,7 @@ fn Session.your_turn(edit self, seat: Seat, task: Task) {
 
   claim @game.board.step == old @game.board.step + Int(succeeds)
   claim if succeeds { io.Reader.read_line never failed }
+  claim (fails :unreadable(_)) == was_unreadable()
 
   print(@roster, [""] + screen.table_lines(view_for(@game, seat), @roster))
   step = @game.board.step
@@ -218,6 +225,7 @@ fn Session.private_turns(edit self, seat: Seat) {
 
   claim @game.board.washes_run() == (old @game.board).washes_run()
   claim if succeeds { io.Reader.read_line never failed }
+  claim (fails :unreadable(_)) == was_unreadable()
 
   @hand_over(seat)
   @keep_keyboard(seat) catch interruption {
@@ -239,9 +247,21 @@ fn Session.run_machine(edit self, machine: Machine) {
 
 // Plays a week's turns, and then runs its machines.
 fn Session.play_week(edit self) {
+  proved require @game.board.step % steps_per_week == 0 and @game.board.week() <= weeks
+
+  claim if succeeds { @game.board.step == old @game.board.step + steps_per_week }
+  claim Game.run_machine.calls.size == 3 * Int(succeeds)
+  claim if succeeds { io.Reader.read_line never failed }
+  claim (fails :unreadable(_)) == was_unreadable()
+
   @news = News()
   print(@roster, ["", "=== Week {@game.board.week()} of {weeks} ==="])
   while @game.board.turn() is :decide(seat, task) {
+    invariant @game.board.washes_run() == (old @game.board).washes_run()
+    invariant old @game.board.step <= @game.board.step <= old @game.board.step + first_wash
+    invariant io.Reader.read_line never failed
+    invariant wipe.calls.size == Session.hand_over.calls.size
+
     if not @roster.is_person(seat) {
       @housemate_move(seat, viewer: @roster.default_viewer())
     } else if @roster.is_shared() {
@@ -277,7 +297,21 @@ fn Session.tally_and_pause(edit self) {
 
 // Plays every week, up to the pause that follows the last one.
 fn Session.play_to_last_wash(edit self) {
+  proved require @game.board.step == 0
+
+  claim succeeds == (Game.run_machine.calls.size == 12)
+  claim if succeeds {
+    @game.board.turn() == :over and io.Reader.read_line never failed
+  }
+
+  claim (fails :unreadable(_)) == was_unreadable()
+
   for week in 1..=weeks {
+    invariant @game.board.step == (week - 1) * steps_per_week
+    invariant Game.run_machine.calls.size == 3 * (week - 1)
+    invariant io.Reader.read_line never failed
+    invariant wipe.calls.size == Session.hand_over.calls.size
+
     @play_week()
     if week < weeks { @tally_and_pause() }
   }
