@@ -256,12 +256,6 @@ pub proof fn refusals_tell_no_secret(a: Game, b: Game, mover: Seat, move: Move) 
   claim a.refusal(move) == b.refusal(move)
 
   prove a.board == b.board and a.cards.size == b.cards.size
-  prove every at in 0..a.cards.size {
-    a.cards[at].machine == b.cards[at].machine
-      and a.owner(a.cards[at].garment) == b.owner(b.cards[at].garment)
-      and a.cards[at].is_seen_by[Int(mover)] == b.cards[at].is_seen_by[Int(mover)]
-  }
-
   prove every machine: Machine {
     a.load(machine).size == a.view(mover).cards.count(card => card.machine == machine)
   }
