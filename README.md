@@ -185,8 +185,9 @@ a kill or Ctrl-Z leaves the screen as it was.
 | deck, dye, wash | the cards, how dye moves, and what a wash scores |
 | board, dealer, game, view | what's public, the deal, the referee, and what one housemate can see |
 | tracking, housemate | who could hold what, and how the computer chooses |
-| roster, news | who sits where, and the moves that a friend missed |
+| roster, news | who sits where and what they're called, and the moves that a friend missed |
 | command, guide, screen, report, shade, main | reading and printing |
+| scenes/ | tests that play through main, by subject, with their helpers in main.tests |
 
 `stet prove` checks the proofs, and `stet test --scripts` runs the tests. NOTES.md has the rules that
 any change has to keep.

@@ -116,6 +116,16 @@ spec fn Game.is_in(self, garment: Garment, machine: Machine) -> Bool {
 // Returns the owners of the garments whose faces the viewer has seen. With no viewer, that's those
 // that everyone has seen in a wash.
 fn Game.known_owners(self, viewer: Seat?) -> [Seat?; garment_count] {
+  claim every garment: Garment {
+    is_known = if viewer is some(seat) {
+      @has_seen(seat, garment)
+    } else {
+      @is_washed[Int(garment)]
+    }
+
+    result[Int(garment)] == if is_known { some(@owner(garment)) } else { none }
+  }
+
   var known: [Seat?; garment_count] = [none; garment_count]
   for at in 0..garment_count {
     if @is_washed[at] or is_among(viewer, @seen_privately[at]) { known[at] = @owners[at] }

@@ -133,6 +133,9 @@ fn ask(
   claim succeeds == (last command.parse returned some(typed) and is_wanted(typed))
   claim (fails :signal | :unreadable(_)) == io.Reader.read_line failed
   claim (fails :unreadable(_)) == was_unreadable()
+  claim if fails :unreadable(error) {
+    every io.Reader.read_line(_, _) failed cause { cause.reason == error.reason }
+  }
 
   loop {
     invariant not (last command.parse returned some(earlier) and is_wanted(earlier))
@@ -283,6 +286,9 @@ fn Session.tally_and_pause(edit self) {
 
   claim (fails :signal | :unreadable(_)) == io.Reader.read_line failed
   claim (fails :unreadable(_)) == was_unreadable()
+  claim if fails :unreadable(error) {
+    every io.Reader.read_line(_, _) failed cause { cause.reason == error.reason }
+  }
 
   view = view_for(@game, @roster.default_viewer())
   print(@roster, [""] + report.tally_lines(view.board.dyes))
