@@ -94,36 +94,40 @@ pub fn score_line(view: View, roster: Roster) -> Text {
   "Points (and coins): {scores.join(", ")}"
 }
 
+// The dye table's columns. A holder's row has no label, and its drops line up under their color's.
+const label_width = 7
+const drops_width = 4
+const holder_width = "  ".size + label_width + drops_width
+
 // Returns the tally of each color, as it's printed after a week's washes.
-pub fn tally_lines(dyes: Dyes) -> List<Text> { dye_table(dyes, _ => []) }
+pub fn tally_lines(dyes: Dyes) -> List<Text> {
+  dye_table(dyes, (_, edit _lines) => {})
+}
 
 // Returns the tally, with the garments that hold each color listed under its line.
 pub fn holder_lines(view: View, roster: Roster) -> List<Text> {
   dyes = view.board.dyes
-  dye_table(dyes, color => dyes.holders(color).map(garment => {
-    // A dyed garment holds dye before anyone has seen it, so its owner may still be a secret.
-    name = roster.owned(garment, tracking.known_owner(view, garment), view.viewer)
-    dye_row("", dyes.drops(garment, color), "in {name}")
-  }))
+  dye_table(dyes, (color, edit lines) => {
+    for garment in dyes.holders(color) {
+      // A dyed garment holds dye before anyone has seen it, so its owner may still be a secret.
+      whose = roster.possessive(tracking.known_owner(view, garment), view.viewer)
+      lines.push("{column(dyes.drops(garment, color), holder_width)} in {whose} {garment.title}")
+    }
+  })
 }
 
-fn dye_table(dyes: Dyes, rows_under: fn(Color) -> List<Text>) -> List<Text> {
+fn dye_table(dyes: Dyes, add_rows_under: fn(Color, edit List<Text>)) -> List<Text> {
   var lines: List<Text> = ["Where the dye is"]
   for color in Color.all {
     (held, rinsed) = (dyes.in_clothes(color), dyes.rinsed(color))
-    sum = "{column(rinsed, drops_width)} rinsed away = {column(held + rinsed, drops_width)}"
-    lines.push(dye_row(color.name, held, "drops in clothes + {sum}"))
-    lines += rows_under(color)
+    lines.push(
+      "  {color.name.pad_end(label_width)}{column(held, drops_width)} drops in clothes"
+        + " + {column(rinsed, drops_width)} rinsed away = {column(held + rinsed, drops_width)}"
+    )
+    add_rows_under(color, edit lines)
   }
 
   lines
-}
-
-const drops_width = 4
-
-// Every row is laid out here, so that a holder's drops line up under their color's.
-fn dye_row(label: Str, drops: Int, words: Str) -> Text {
-  "  {label.pad_end(7)}{column(drops, drops_width)} {words}"
 }
 
 fn column(number: Int, width: Size) -> Text { "{number}".pad_start(width) }
