@@ -139,6 +139,7 @@ fn ask(
 
   loop {
     invariant not (last command.parse returned some(earlier) and is_wanted(earlier))
+    invariant io.Reader.read_line never failed  // This spares the prover a long search.
 
     typed = read_command(edit input, prompt)
     if typed is some(wanted) and is_wanted(wanted) { return wanted }
